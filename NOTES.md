@@ -1,0 +1,20 @@
+# Notes
+
+## Open questions about the spec
+- **Which axes does the curve use?** The spec says that the readings are joined by PCHIP, so the
+  curve is of f-number against distance, both on plain scales. Light falls off more like
+  1 / distance, so between readings that are far apart the curve can give too high an f-number. Two
+  readings alone give a straight line. Logarithmic axes would fit better, but weren't asked for.
+
+## Rules that must always hold
+1. At a distance that I measured, I get the f-number that I measured.
+2. The f-number never rises as I step back, and never overshoots the readings on either side.
+3. Readings that contradict each other are rejected, and I'm told which two. Others are accepted.
+4. If an f-number suits a whole flat stretch, I'm told the stretch, and never one distance in it.
+5. A question outside what I measured is refused, however close it is. One inside it isn't, except
+   by rule 4.
+6. When I'm given a distance for an f-number, the curve has that f-number there.
+
+## Other rules
+- The slopes are the usual ones for PCHIP: Fritsch and Butland's weighted harmonic mean at an inner
+  reading, and the three-point formula at each end, or level if that would rise.
