@@ -1,0 +1,52 @@
+// One piece of the curve: the cubic that joins two neighboring readings.
+//
+// Everything is measured from the nearer reading, in the units of a Number. The arithmetic is
+// exact until one last division, so rounding can't make the curve rise or miss a reading.
+part proofs/cubic
+
+import ./wide { product, quotient }
+import ./number { one }
+
+pub type Length = i128 where 0 <= it < one * one
+
+// A slope, given as how far a straight line with that slope would fall across the whole piece.
+pub type Tangent = i128 where 0 <= it < 3 * one * one
+
+// The step from one reading to the next: the distance grows by `width`, and the f-number drops by
+// `fall`.
+pub data Step { width: Length, fall: Length } where width > 0
+
+// The limit on the tangents is Fritsch and Carlson's, and is what keeps a cubic from turning back.
+pub data Cubic { step: Step, near: Tangent, far: Tangent }
+  where near <= 3 * step.fall and far <= 3 * step.fall
+
+// The textbook form of a cubic Hermite curve at t = offset / width, multiplied by width³.
+pub spec fn Cubic.hermite(self, offset: Int) -> Int {
+  width = @step.width
+  @step.fall * (3 * offset * offset * width - 2 * offset * offset * offset)
+    + @near * (offset * offset * offset - 2 * offset * offset * width + offset * width * width)
+    + @far * (offset * offset * offset - offset * offset * width)
+}
+
+pub spec fn Cubic.rounded_hermite(self, offset: Int) -> Int {
+  @hermite(offset) / (@step.width * @step.width * @step.width)
+}
+
+// Returns how far the f-number has fallen at `offset`, rounded down to a whole unit.
+pub fn Cubic.fall_at(self, offset: Length) -> Length {
+  require offset <= @step.width
+
+  claim result == @rounded_hermite(offset)
+  claim result <= @step.fall
+  claim if offset == 0 { result == 0 }
+  claim if offset == @step.width { result == @step.fall }
+
+  proof stays_within_step(self, offset)
+
+  // This is the Bézier form, in which no term is negative.
+  rest = @step.width - offset
+  scaled = product([@near, offset, rest, rest])
+    .add(product([3 * @step.fall - @far, offset, offset, rest]))
+    .add(product([@step.fall, offset, offset, offset]))
+  quotient(scaled, product([@step.width, @step.width, @step.width, 1]))
+}
