@@ -1,5 +1,9 @@
 // The curve through a set of readings, and the questions that it answers.
+part proofs/curve
+
+import ./cubic { Cubic, Step }
 import ./number { Number }
+import ./slopes
 
 pub type Distance = Number where it >= 0
 pub type Aperture = Number where it > 0
@@ -78,4 +82,69 @@ pub fn Curve.fit(readings: [Reading]) -> Curve {
 
   if kept.size < 2 { fail Rejection.too_few_distances }
   Curve { readings: kept }
+}
+
+pub type Refusal = out_of_range
+
+pub fn Curve.nearest(self) -> Reading { @readings[0] }
+pub fn Curve.farthest(self) -> Reading { @readings[@readings.size - 1] }
+
+// Returns the step from the reading at index `at` to the next one.
+fn Curve.step(self, at: Int) -> Step {
+  require 0 <= at < @readings.size - 1
+
+  near = @readings[at]
+  far = @readings[at + 1]
+  Step { width: far.distance - near.distance, fall: near.aperture - far.aperture }
+}
+
+// A question only needs one cubic, so they're worked out on demand.
+fn Curve.cubic(self, at: Int) -> Cubic {
+  require 0 <= at < @readings.size - 1
+
+  claim result.step == @step(at)
+
+  before: Step? = if at > 0 { @step(at - 1) } else { none }
+  after: Step? = if at + 2 < @readings.size { @step(at + 1) } else { none }
+  slopes.cubic_across(@step(at), before, after)
+}
+
+pub fn Curve.aperture_at(self, distance: Number) -> Aperture {
+  // It answers just when there's a reading on each side, or at that very distance.
+  claim succeeds
+    == (@readings.any(reading => reading.distance <= distance)
+      and @readings.any(reading => reading.distance >= distance))
+
+  // The curve passes through every reading, and overshoots none.
+  claim if succeeds {
+    every reading in @readings {
+      (if reading.distance <= distance { result <= reading.aperture })
+        and (if reading.distance >= distance { result >= reading.aperture })
+    }
+  }
+
+  // Between two readings, it follows their cubic.
+  claim if succeeds {
+    every at in 0..@readings.size - 1 {
+      if @readings[at].distance <= distance <= @readings[at + 1].distance {
+        result
+          == @readings[at].aperture - @cubic(at).rounded_hermite(distance - @readings[at].distance)
+      }
+    }
+  }
+
+  if not @nearest().distance <= distance <= @farthest().distance { fail Refusal.out_of_range }
+
+  at = @step_holding(distance)
+  near = @readings[at]
+  near.aperture - @cubic(at).fall_at(distance - near.distance)
+}
+
+fn Curve.step_holding(self, distance: Number) -> Int {
+  require @nearest().distance <= distance <= @farthest().distance
+
+  claim 0 <= result < @readings.size - 1
+  claim @readings[result].distance <= distance <= @readings[result + 1].distance
+
+  @readings[1..].partition_point(reading => reading.distance < distance)
 }

@@ -34,3 +34,30 @@ test "a curve needs two distances" {
   expect fit([(1, 8)]) fails :too_few_distances
   expect fit([(1, 8), (1, 8)]) fails :too_few_distances
 }
+
+test "the curve passes through every reading" {
+  curve = fit([(1, 16), (2, 8), (3, 8), (7, 2)])
+  for reading in curve.readings {
+    expect curve.aperture_at(reading.distance) == reading.aperture
+  }
+}
+
+test "between readings, it follows the cubic" {
+  expect fit([(1, 16), (3, 8)]).aperture_at(2 * one) == 12 * one
+
+  // The slopes at 1, 2 and 3 are -10, -16/3 and -2, and a midpoint is an eighth of the difference
+  // between its two slopes below the straight line: 12 - 7/12, and 6 - 5/12.
+  curve = fit([(1, 16), (2, 8), (3, 4)])
+  expect curve.aperture_at(number.read("1.5")) == number.read("11.416666666666666667")
+  expect curve.aperture_at(number.read("2.5")) == number.read("5.583333333333333334")
+}
+
+test "a flat stretch stays level" {
+  curve = fit([(1, 16), (2, 8), (4, 8), (5, 2)])
+  expect curve.aperture_at(each(2 * one + 1, 3 * one, 4 * one - 1)) == 8 * one
+}
+
+test "a distance outside the readings is refused, however close" {
+  expect fit([(1, 16), (4, 4)])
+    .aperture_at(each(one - 1, 4 * one + 1, 0, -2 * one)) fails :out_of_range
+}
