@@ -50,3 +50,25 @@ pub fn Cubic.fall_at(self, offset: Length) -> Length {
     .add(product([@step.fall, offset, offset, offset]))
   quotient(scaled, product([@step.width, @step.width, @step.width, 1]))
 }
+
+// Returns the last offset at which the f-number has fallen by no more than `fall`. Unlike Newton's
+// method, halving isn't troubled by a level slope, and takes at most 120 rounds.
+pub fn Cubic.offset_for(self, fall: Length) -> Length {
+  require fall < @step.fall
+
+  claim result < @step.width
+  claim @rounded_hermite(result) <= fall < @rounded_hermite(result + 1)
+
+  proof stays_within_step(self, 0)
+
+  var low: Length = 0, high = @step.width
+  while high - low > 1 {
+    invariant 0 <= low < high <= @step.width
+    invariant @rounded_hermite(low) <= fall < @rounded_hermite(high)
+
+    middle = low + (high - low) / 2
+    if @fall_at(middle) <= fall { low = middle } else { high = middle }
+  }
+
+  low
+}

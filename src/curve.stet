@@ -84,7 +84,7 @@ pub fn Curve.fit(readings: [Reading]) -> Curve {
   Curve { readings: kept }
 }
 
-pub type Refusal = out_of_range
+pub type Refusal = out_of_range | flat_stretch(near: Reading, far: Reading)
 
 pub fn Curve.nearest(self) -> Reading { @readings[0] }
 pub fn Curve.farthest(self) -> Reading { @readings[@readings.size - 1] }
@@ -114,6 +114,7 @@ pub fn Curve.aperture_at(self, distance: Number) -> Aperture {
   claim succeeds
     == (@readings.any(reading => reading.distance <= distance)
       and @readings.any(reading => reading.distance >= distance))
+  claim if fails { fails Refusal.out_of_range }
 
   // The curve passes through every reading, and overshoots none.
   claim if succeeds {
@@ -147,4 +148,50 @@ fn Curve.step_holding(self, distance: Number) -> Int {
   claim @readings[result].distance <= distance <= @readings[result + 1].distance
 
   @readings[1..].partition_point(reading => reading.distance < distance)
+}
+
+pub fn Curve.distance_for(self, aperture: Number) -> Distance {
+  claim (fails Refusal.out_of_range)
+    == (@readings.all(reading => reading.aperture < aperture)
+      or @readings.all(reading => reading.aperture > aperture))
+
+  // An answer is never one of two distances at which this f-number was measured.
+  claim if succeeds {
+    every reading in @readings {
+      (if reading.aperture == aperture { result == reading.distance })
+        and (if reading.aperture > aperture { result >= reading.distance })
+        and (if reading.aperture < aperture { result < reading.distance })
+    }
+  }
+
+  // A stretch that's reported is a real one, and is all of it.
+  claim if fails Refusal.flat_stretch(near, far) {
+    @readings.has(near)
+      and @readings.has(far)
+      and near.distance < far.distance
+      and near.aperture == aperture
+      and far.aperture == aperture
+      and every reading in @readings {
+        if reading.aperture == aperture { near.distance <= reading.distance <= far.distance }
+      }
+  }
+
+  // The curve has the f-number at the answer, or passes it within the next unit of distance.
+  claim if succeeds {
+    @aperture_at(result) == aperture or @aperture_at(result) > aperture > @aperture_at(result + 1)
+  }
+
+  if not @farthest().aperture <= aperture <= @nearest().aperture { fail Refusal.out_of_range }
+
+  // The readings from `start` up to `end` have just this f-number.
+  start = @readings.partition_point(reading => reading.aperture > aperture)
+  end = @readings.partition_point(reading => reading.aperture >= aperture)
+  match end - start {
+    0 => {
+      near = @readings[start - 1]
+      near.distance + @cubic(start - 1).offset_for(near.aperture - aperture)
+    }
+    1 => @readings[start].distance
+    else => fail Refusal.flat_stretch(@readings[start], @readings[end - 1])
+  }
 }

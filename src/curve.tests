@@ -61,3 +61,48 @@ test "a distance outside the readings is refused, however close" {
   expect fit([(1, 16), (4, 4)])
     .aperture_at(each(one - 1, 4 * one + 1, 0, -2 * one)) fails :out_of_range
 }
+
+test "an f-number that was measured once gives its distance" {
+  curve = fit([(1, 16), (2, 8), (3, 8), (4, 4), (7, 2)])
+  expect curve.distance_for(16 * one) == one
+  expect curve.distance_for(4 * one) == 4 * one
+  expect curve.distance_for(2 * one) == 7 * one
+}
+
+test "an f-number between readings gives the distance where the curve has it" {
+  expect fit([(1, 16), (3, 8)]).distance_for(12 * one) == 2 * one
+  expect fit([(1, 16), (2, 8), (3, 4)]).distance_for(number.read("11.416666666666666667"))
+    == number.read("1.5")
+}
+
+test "a flat stretch is refused, and reported from end to end" {
+  curve = fit([(1, 16), (2, 16), (3, 8), (4, 8), (5, 8), (6, 2), (7, 2)])
+  expect curve.distance_for(16 * one) fails :flat_stretch(
+    Reading { line: 1, .. },
+    Reading { line: 2, .. },
+  )
+  expect curve.distance_for(8 * one) fails :flat_stretch(
+    Reading { line: 3, .. },
+    Reading { line: 5, .. },
+  )
+  expect curve.distance_for(2 * one) fails :flat_stretch(
+    Reading { line: 6, .. },
+    Reading { line: 7, .. },
+  )
+}
+
+test "a repeated reading isn't a flat stretch" {
+  expect fit([(1, 16), (2, 8), (2, 8), (4, 4)]).distance_for(8 * one) == 2 * one
+}
+
+test "an f-number just off a flat stretch is answered, on its own side" {
+  curve = fit([(1, 16), (2, 8), (4, 8), (5, 2)])
+  expect number.read("1.999999") < curve.distance_for(8 * one + 1) < 2 * one
+  expect 4 * one < curve.distance_for(8 * one - 1) < number.read("4.000001")
+}
+
+test "an f-number outside the readings is refused, however close" {
+  expect fit([(1, 16), (4, 4)])
+    .distance_for(each(16 * one + 1, 4 * one - 1, 0, -8 * one)) fails :out_of_range
+  expect fit([(1, 8), (4, 8)]).distance_for(each(8 * one + 1, 8 * one - 1)) fails :out_of_range
+}
