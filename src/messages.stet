@@ -1,0 +1,50 @@
+// The words for each rejection and refusal.
+import ./curve { Curve, Reading, Refusal, Rejection }
+import ./number { Number }
+import ./readings_file { BadLine }
+
+pub fn f_number(aperture: Number) -> Text { "f/{number.text(aperture)}" }
+
+pub fn bad_line(bad: BadLine) -> Text {
+  reason = match bad.problem {
+    :not_two_fields => "expected a distance and an f-number, as in: 1.5 f/8"
+    :bad_distance(problem) => "the distance {problem.message}"
+    :bad_aperture(problem) => "the f-number {problem.message}"
+    :negative_distance => "the distance can't be negative"
+    :aperture_not_positive => "the f-number must be above 0"
+  }
+
+  "line {bad.line}: {reason}"
+}
+
+pub fn rejection(reason: Rejection) -> Text {
+  match reason {
+    :too_few_distances => "a curve needs readings at two or more distances"
+    :contradiction(near, far) if near.distance == far.distance =>
+      "{reading_text(near)} and {reading_text(far)} disagree about one distance"
+    :contradiction(near, far) =>
+      "the f-number rises with distance, from {reading_text(near)} to {reading_text(far)}"
+  }
+}
+
+fn reading_text(reading: Reading) -> Text {
+  "{f_number(reading.aperture)} at {number.text(reading.distance)} (line {reading.line})"
+}
+
+pub fn distance_refusal(fitted: Curve, distance: Number) -> Text {
+  range = "{number.text(fitted.nearest().distance)} to {number.text(fitted.farthest().distance)}"
+  "distance {number.text(distance)} is outside the measured range, {range}"
+}
+
+pub fn aperture_refusal(fitted: Curve, aperture: Number, reason: Refusal) -> Text {
+  match reason {
+    :out_of_range => {
+      range = "{f_number(fitted.farthest().aperture)} to {f_number(fitted.nearest().aperture)}"
+      "{f_number(aperture)} is outside the measured range, {range}"
+    }
+    :flat_stretch(near, far) => {
+      stretch = "{number.text(near.distance)} to {number.text(far.distance)}"
+      "{f_number(aperture)} has no single distance: the curve is flat from {stretch}"
+    }
+  }
+}
