@@ -7,6 +7,7 @@ import ./curve { Curve, Reading }
 import ./messages
 import ./number
 import ./readings_file { BadLine }
+import ./rounded
 
 // Converts between distance and aperture, along a curve through flash meter readings.
 data Options {
@@ -51,7 +52,7 @@ fn answer(options: Options) -> Text {
     :aperture(source) => {
       distance = number.read(source) catch e { fail failure(:usage, "the distance {e.message}") }
       fitted = load_curve(options.file)
-      aperture = fitted.aperture_at(distance) catch _ {
+      aperture = rounded.aperture_at(fitted, distance) catch _ {
         fail failure(:refused, messages.distance_refusal(fitted, distance))
       }
 
@@ -63,7 +64,7 @@ fn answer(options: Options) -> Text {
       }
 
       fitted = load_curve(options.file)
-      distance = fitted.distance_for(aperture) catch e {
+      distance = rounded.distance_for(fitted, aperture) catch e {
         fail failure(:refused, messages.aperture_refusal(fitted, aperture, e))
       }
 

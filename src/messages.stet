@@ -3,7 +3,7 @@ import ./curve { Curve, Reading, Refusal, Rejection }
 import ./number { Number }
 import ./readings_file { BadLine }
 
-pub fn f_number(aperture: Number) -> Text { "f/{number.text(aperture)}" }
+pub fn f_number(aperture: i128) -> Text { "f/{number.text(aperture)}" }
 
 pub fn bad_line(bad: BadLine) -> Text {
   reason = match bad.problem {

@@ -30,4 +30,4 @@ pub fn read(source: Str) -> Number {
 }
 
 // Writes the number in full, without trailing zeros.
-pub fn text(value: Number) -> Text { decimal.text(value, max_places).without_trailing_zeros() }
+pub fn text(value: i128) -> Text { decimal.text(value, max_places).without_trailing_zeros() }

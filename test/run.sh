@@ -20,7 +20,7 @@ expect_text() {
 
 printf '1 16\n2 8\n4 8\n6 4\n' > readings
 expect_exit 0 "$PROGRAM" readings aperture 1.5
-echo f/10.666666666666666667 | diff - out
+echo f/10.667 | diff - out
 
 expect_exit 0 "$PROGRAM" - distance f/4 < readings
 echo 6 | diff - out

@@ -1,0 +1,29 @@
+import ./readings_file
+
+fn fit(lines: [Str]) -> Curve {
+  Curve.fit(lines.filter_map(line => readings_file.read_line(1, line)))
+}
+
+fn aperture_text(lines: [Str], distance: Str) -> Text {
+  number.text(aperture_at(fit(lines), number.read(distance)))
+}
+
+fn distance_text(lines: [Str], aperture: Str) -> Text {
+  number.text(distance_for(fit(lines), number.read(aperture)))
+}
+
+test "an answer has three more places than the most precise reading of its kind" {
+  expect aperture_text(["1 8", "4 7"], "2") == "7.667"
+  expect aperture_text(["1.5 8", "4.5 7.00"], "2.5") == "7.667"
+  expect aperture_text(["1 8", "4 5.5"], "2") == "7.1667"
+  expect distance_text(["1 8", "2 5"], "7") == "1.333"
+  expect distance_text(["0.001 8", "0.002 5"], "7") == "0.001333"
+}
+
+test "a half is rounded upward" { expect aperture_text(["1 8", "2 7"], "1.0015") == "7.999" }
+
+test "a reading is given back in full" {
+  lines: List<Str> = ["1.000000000000000001 5.656854249492381", "2 4"]
+  expect aperture_text(lines, "1.000000000000000001") == "5.656854249492381"
+  expect distance_text(lines, "5.656854249492381") == "1.000000000000000001"
+}
