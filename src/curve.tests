@@ -106,3 +106,27 @@ test "an f-number outside the readings is refused, however close" {
     .distance_for(each(16 * one + 1, 4 * one - 1, 0, -8 * one)) fails :out_of_range
   expect fit([(1, 8), (4, 8)]).distance_for(each(8 * one + 1, 8 * one - 1)) fails :out_of_range
 }
+
+// The proofs cover calls that return, so this looks for one that panics, with numbers of any size.
+test "any readings that agree can be asked about" (points: List<Reading>) {
+  distances = points.map(point => point.distance).sorted()
+  apertures = points.map(point => point.aperture).sorted().reversed()
+  var readings = List.filled_by(points.size, at => Reading {
+    line: at + 1,
+    distance: distances[at],
+    aperture: apertures[at],
+  })
+
+  readings.dedup_by(reading => reading.distance)
+  if readings.size < 2 { return }
+
+  curve = Curve.fit(readings)
+  for at in 1..readings.size {
+    near = readings[at - 1]
+    far = readings[at]
+    expect near.aperture >= curve.aperture_at((near.distance + far.distance) / 2) >= far.aperture
+    if near.aperture - far.aperture >= 2 {
+      expect near.distance <= curve.distance_for((near.aperture + far.aperture) / 2) < far.distance
+    }
+  }
+}

@@ -1,0 +1,131 @@
+// Compares the program with PCHIP as textbooks give it, in floats. The model shares no code with
+// the program, and allows for data that rises, as the general method does.
+import server/scenarios { run_command }
+import ./curve { Curve, Reading }
+import ./main
+import ./number
+
+fn sign(value: F64) -> Int {
+  if value > 0.0 { 1 } else if value < 0.0 { -1 } else { 0 }
+}
+
+fn end_slope(h0: F64, h1: F64, secant0: F64, secant1: F64) -> F64 {
+  slope = ((2.0 * h0 + h1) * secant0 - h0 * secant1) / (h0 + h1)
+  if sign(slope) != sign(secant0) { return 0.0 }
+  if sign(secant0) != sign(secant1) and slope.abs() > 3.0 * secant0.abs() { return 3.0 * secant0 }
+  slope
+}
+
+fn slope_at(xs: [F64], ys: [F64], k: Int) -> F64 {
+  h = List.filled_by(xs.size - 1, i => xs[i + 1] - xs[i])
+  secants = List.filled_by(h.size, i => (ys[i + 1] - ys[i]) / h[i])
+  if h.size == 1 { return secants[0] }
+  if k == 0 { return end_slope(h[0], h[1], secants[0], secants[1]) }
+  if k == h.size {
+    return end_slope(h[k - 1], h[k - 2], secants[k - 1], secants[k - 2])
+  }
+
+  if secants[k - 1] * secants[k] <= 0.0 { return 0.0 }
+
+  w1 = 2.0 * h[k] + h[k - 1]
+  w2 = h[k] + 2.0 * h[k - 1]
+  (w1 + w2) / (w1 / secants[k - 1] + w2 / secants[k])
+}
+
+fn pchip(xs: [F64], ys: [F64], x: F64) -> F64 {
+  var k = 0
+  while k + 2 < xs.size and xs[k + 1] < x { k += 1 }
+  h = xs[k + 1] - xs[k]
+  t = (x - xs[k]) / h
+  (2.0 * t.powi(3) - 3.0 * t.powi(2) + 1.0) * ys[k]
+    + (t.powi(3) - 2.0 * t.powi(2) + t) * h * slope_at(xs, ys, k)
+    + (3.0 * t.powi(2) - 2.0 * t.powi(3)) * ys[k + 1]
+    + (t.powi(3) - t.powi(2)) * h * slope_at(xs, ys, k + 1)
+}
+
+// How a reading differs from the one before it. A gap with no fall makes a flat stretch.
+data Gap { width: u8, fall: u8? }
+
+// Quarters, and the questions' 256ths of them, are exact as floats and as decimals.
+fn points(first: Gap, rest: [Gap]) -> (List<F64>, List<F64>) {
+  gaps = [first] + rest
+  var xs: List<F64> = [0.5]
+  var ys: List<F64> = [1.0 + F64(gaps.sum(gap => Int(gap.fall else 0))) / 4.0]
+  for at, gap in gaps {
+    xs.push(xs[at] + (F64(gap.width) + 1.0) / 4.0)
+    ys.push(ys[at] - F64(gap.fall else 0) / 4.0)
+  }
+
+  (xs, ys)
+}
+
+// Returns a value in one of the column's intervals.
+fn pick(column: [F64], interval: u8, share: u8) -> F64 {
+  at = Int(interval) % (column.size - 1)
+  column[at] + (column[at + 1] - column[at]) * F64(share) / 256.0
+}
+
+// The readings are written farthest first, so that the program has to sort them.
+fn file_text(xs: [F64], ys: [F64]) -> Text {
+  List.filled_by(xs.size, at => "{xs[at]} {ys[at]}").reversed().join("\n")
+}
+
+fn float(text: Str) -> F64 { text.trim().to_float() else panic("not a number: {text}") }
+
+test "the curve is PCHIP's, before rounding" (
+  first: Gap,
+  rest: List<Gap>,
+  interval: u8,
+  share: u8,
+) {
+  (xs, ys) = points(first, rest)
+  fitted = Curve.fit(List.filled_by(xs.size, at => Reading {
+    line: at + 1,
+    distance: number.read("{xs[at]}"),
+    aperture: number.read("{ys[at]}"),
+  }))
+
+  x = pick(xs, interval, share)
+  expect (float(number.text(fitted.aperture_at(number.read("{x}")))) - pchip(xs, ys, x)).abs()
+    < 1e-10
+}
+
+// Half of the coarsest place that's printed, and a little for the model's own rounding.
+const printing_error = 0.0005 + 1e-10
+
+test "the command prints the model's f-number" (
+  first: Gap,
+  rest: List<Gap>,
+  interval: u8,
+  share: u8,
+) with scenarios {
+  (xs, ys) = points(first, rest)
+  x = pick(xs, interval, share)
+  scenarios.run(main.main, autostart: false, () => {
+    outcome = run_command("- aperture {x}", input: file_text(xs, ys))
+    expect outcome.exit_code == 0
+    expect (float(outcome.stdout.trim_prefix("f/")) - pchip(xs, ys, x)).abs() <= printing_error
+  })
+}
+
+test "the command prints the model's distance, or its flat stretch" (
+  first: Gap,
+  rest: List<Gap>,
+  interval: u8,
+  share: u8,
+) with scenarios {
+  (xs, ys) = points(first, rest)
+  y = pick(ys, interval, share)
+  scenarios.run(main.main, autostart: false, () => {
+    outcome = run_command("- distance {y}", input: file_text(xs, ys))
+    if ys.find(y) is some(near) and ys.find_last(y) is some(far) and near < far {
+      expect outcome.exit_code == 1 and outcome.stdout == ""
+      expect outcome.stderr.ends_with("flat from {xs[near]} to {xs[far]}\n")
+    } else {
+      expect outcome.exit_code == 0
+      x = float(outcome.stdout)
+      expect pchip(xs, ys, max(x - printing_error, xs[0])) >= y
+      expect pchip(xs, ys, min(x + printing_error, xs[xs.size - 1])) <= y
+    }
+  })
+}
