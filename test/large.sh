@@ -1,0 +1,16 @@
+#!/bin/sh
+# Runs the built program, $PROGRAM, on a million readings in scrambled order.
+set -eu
+
+# The f-number is 1000001 minus the distance, so the curve is a straight line.
+awk 'BEGIN { for (i = 0; i < 1000000; i++) { d = (i * 7919) % 1000000 + 1; print d, 1000001 - d } }' \
+  > readings
+
+test "$("$PROGRAM" readings aperture 250000.25)" = f/750000.75
+test "$("$PROGRAM" readings distance 1.5)" = 999999.5
+
+echo '1000001 2' >> readings
+code=0
+"$PROGRAM" readings aperture 1 2> err || code=$?
+test "$code" = 3
+grep -qF 'to f/2 at 1000001 (line 1000001)' err
