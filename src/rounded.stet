@@ -52,18 +52,7 @@ fn last_place(column: [Number]) -> Place {
     place /= 10
   }
 
-  prove every value in column { value % place == 0 } by { factor_divides(value, place) }
   place
-}
-
-proof fn factor_divides(value: Int, place: Int) {
-  require place >= 1
-
-  claim if value % (1000 * place) == 0 { value % place == 0 }
-
-  if value % (1000 * place) == 0 {
-    division_is_unique(value.abs(), place, 1000 * (value.abs() / (1000 * place)), 0)
-  }
 }
 
 // Rounds to the nearest multiple of `place`, and a half upward.

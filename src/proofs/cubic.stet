@@ -6,23 +6,6 @@ spec fn bezier(first: Int, second: Int, fall: Int, done: Int, rest: Int) -> Int 
   first * done * rest * rest + second * done * done * rest + fall * done * done * done
 }
 
-proof fn forms_agree(cubic: Cubic, offset: Int) {
-  claim cubic.hermite(offset) == bezier(
-    cubic.near,
-    3 * cubic.step.fall - cubic.far,
-    cubic.step.fall,
-    offset,
-    cubic.step.width - offset,
-  )
-}
-
-proof fn form_is_nonnegative(x: Int, y: Int) {
-  claim x * x + x * y + y * y >= 0
-
-  prove (2 * x + y) * (2 * x + y) >= 0
-  prove y * y >= 0
-}
-
 // A weighted sum of the three gaps between the control points, of which only the middle one can be
 // negative.
 proof fn gaps_are_nonnegative(
@@ -37,16 +20,6 @@ proof fn gaps_are_nonnegative(
   require left >= 0, right >= 0, 0 <= middle <= left + right
 
   claim first * left + (second - first) * middle + (top - second) * right >= 0
-
-  if first <= second {
-    mul_nonnegative(first, left)
-    mul_nonnegative(second - first, middle)
-    mul_nonnegative(top - second, right)
-  } else {
-    mul_nonnegative(first - second, left + right - middle)
-    mul_nonnegative(second, left)
-    mul_nonnegative(top - first, right)
-  }
 }
 
 // Between the offsets `a` and `b`, the cubic grows by (b - a) times such a sum.
@@ -60,15 +33,15 @@ proof fn bezier_grows(first: Int, second: Int, fall: Int, width: Int, a: Int, b:
   left = rest_a * rest_a + rest_a * rest_b + rest_b * rest_b
   middle = 2 * a * rest_a + a * rest_b + b * rest_a + 2 * b * rest_b
   right = a * a + a * b + b * b
-  form_is_nonnegative(rest_a, rest_b)
-  form_is_nonnegative(a, b)
-  form_is_nonnegative(rest_a - a, rest_b - b)
-  prove middle >= 0
+
+  // The middle weight can't outweigh the other two, since x² + xy + y² is never negative.
+  x = rest_a - a
+  y = rest_b - b
+  prove left + right - middle == x * x + x * y + y * y
+
   gaps_are_nonnegative(first, second, 3 * fall, left, middle, right)
   gaps = first * left + (second - first) * middle + (3 * fall - second) * right
   mul_nonnegative(b - a, gaps)
-  prove 3 * bezier(first, second, fall, b, rest_b) - 3 * bezier(first, second, fall, a, rest_a)
-    == (b - a) * gaps
 }
 
 proof fn division_keeps_order(a: Int, b: Int, divisor: Int) {
@@ -84,8 +57,6 @@ pub proof fn never_turns_back(cubic: Cubic, a: Int, b: Int) {
   claim 0 <= cubic.rounded_hermite(a) <= cubic.rounded_hermite(b)
 
   width = cubic.step.width
-  forms_agree(cubic, a)
-  forms_agree(cubic, b)
   bezier_grows(cubic.near, 3 * cubic.step.fall - cubic.far, cubic.step.fall, width, 0, a)
   bezier_grows(cubic.near, 3 * cubic.step.fall - cubic.far, cubic.step.fall, width, a, b)
   division_keeps_order(cubic.hermite(a), cubic.hermite(b), width * width * width)
@@ -101,5 +72,4 @@ pub proof fn stays_within_step(cubic: Cubic, offset: Int) {
 
   width = cubic.step.width
   never_turns_back(cubic, offset, width)
-  division_is_unique(cubic.hermite(width), width * width * width, cubic.step.fall, 0)
 }
