@@ -18,3 +18,10 @@
 ## Other rules
 - The slopes are the usual ones for PCHIP: Fritsch and Butland's weighted harmonic mean at an inner
   reading, and the three-point formula at each end, or level if that would rise.
+- The whole file is checked for every question, so a bad line or a contradiction is rejected even if
+  it's far from what was asked.
+- Only one problem is reported: the first bad line, or else the contradiction nearest the flash.
+- A header row has to be a comment, and a number is written with a point, not a decimal comma.
+- A question with more than 18 digits on either side of the point is a mistake on the command line
+  (exit code 2), whether or not it's in range.
+- A half is rounded upward. The f-number that's printed isn't moved to a lens's nearest stop.
