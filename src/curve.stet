@@ -86,8 +86,41 @@ pub fn Curve.fit(readings: [Reading]) -> Curve {
 
 pub type Refusal = out_of_range | flat_stretch(near: Reading, far: Reading)
 
-pub fn Curve.nearest(self) -> Reading { @readings[0] }
-pub fn Curve.farthest(self) -> Reading { @readings[@readings.size - 1] }
+pub spec fn Curve.is_beyond_readings(self, aperture: Int) -> Bool {
+  @readings.all(reading => reading.aperture < aperture)
+    or @readings.all(reading => reading.aperture > aperture)
+}
+
+// The f-number was measured at both of these distances, and at none outside them.
+pub spec fn Curve.is_whole_stretch(self, aperture: Int, near: Reading, far: Reading) -> Bool {
+  @readings.has(near)
+    and @readings.has(far)
+    and near.distance < far.distance
+    and near.aperture == aperture
+    and far.aperture == aperture
+    and every reading in @readings {
+      if reading.aperture == aperture { near.distance <= reading.distance <= far.distance }
+    }
+}
+
+// A refusal gives these two readings as the ends of the measured range.
+pub fn Curve.nearest(self) -> Reading {
+  claim @readings.has(result)
+  claim every reading in @readings {
+    result.distance <= reading.distance and result.aperture >= reading.aperture
+  }
+
+  @readings[0]
+}
+
+pub fn Curve.farthest(self) -> Reading {
+  claim @readings.has(result)
+  claim every reading in @readings {
+    result.distance >= reading.distance and result.aperture <= reading.aperture
+  }
+
+  @readings[@readings.size - 1]
+}
 
 // Returns the step from the reading at index `at` to the next one.
 fn Curve.step(self, at: Int) -> Step {
@@ -151,9 +184,8 @@ fn Curve.step_holding(self, distance: Number) -> Int {
 }
 
 pub fn Curve.distance_for(self, aperture: Number) -> Distance {
-  claim (fails Refusal.out_of_range)
-    == (@readings.all(reading => reading.aperture < aperture)
-      or @readings.all(reading => reading.aperture > aperture))
+  claim (fails Refusal.out_of_range) == @is_beyond_readings(aperture)
+  claim if fails Refusal.flat_stretch(near, far) { @is_whole_stretch(aperture, near, far) }
 
   // An answer is never one of two distances at which this f-number was measured.
   claim if succeeds {
@@ -162,18 +194,6 @@ pub fn Curve.distance_for(self, aperture: Number) -> Distance {
         and (if reading.aperture > aperture { result >= reading.distance })
         and (if reading.aperture < aperture { result < reading.distance })
     }
-  }
-
-  // A stretch that's reported is a real one, and is all of it.
-  claim if fails Refusal.flat_stretch(near, far) {
-    @readings.has(near)
-      and @readings.has(far)
-      and near.distance < far.distance
-      and near.aperture == aperture
-      and far.aperture == aperture
-      and every reading in @readings {
-        if reading.aperture == aperture { near.distance <= reading.distance <= far.distance }
-      }
   }
 
   // The curve has the f-number at the answer, or passes it within the next unit of distance.

@@ -2,7 +2,7 @@
 //
 // A fixed count of decimal places could round an answer past a reading, or out of the measured
 // range. So an answer gets three more places than the most precise reading of its kind.
-import ./curve { Curve }
+import ./curve { Curve, Refusal }
 import ./number { Number, one }
 
 // The value of a decimal place, such as 0.001.
@@ -10,6 +10,8 @@ type Place = Number where 1 <= it <= one / 1000
 
 pub fn aperture_at(fitted: Curve, distance: Number) -> i128 {
   claim succeeds == (fitted.aperture_at(distance) succeeds)
+  claim if fails { fails Refusal.out_of_range }
+
   claim if succeeds { (result - fitted.aperture_at(distance)).abs() <= one / 2000 }
   claim if succeeds {
     every reading in fitted.readings {
@@ -23,6 +25,9 @@ pub fn aperture_at(fitted: Curve, distance: Number) -> i128 {
 
 pub fn distance_for(fitted: Curve, aperture: Number) -> i128 {
   claim succeeds == (fitted.distance_for(aperture) succeeds)
+  claim (fails Refusal.out_of_range) == fitted.is_beyond_readings(aperture)
+  claim if fails Refusal.flat_stretch(near, far) { fitted.is_whole_stretch(aperture, near, far) }
+
   claim if succeeds { (result - fitted.distance_for(aperture)).abs() <= one / 2000 }
   claim if succeeds {
     every reading in fitted.readings {
