@@ -21,6 +21,8 @@
 - The whole file is checked for every question, so a bad line or a contradiction is rejected even if
   it's far from what was asked.
 - Only one problem is reported: the first bad line, or else the contradiction nearest the flash.
+  That's the first reading on the way out from the flash that contradicts an earlier one, named with
+  its neighbor on the near side. Readings at one distance are met in the file's order.
 - A header row has to be a comment, and a number is written with a point, not a decimal comma.
 - A question with more than 18 digits on either side of the point is a mistake on the command line
   (exit code 2), whether or not it's in range.

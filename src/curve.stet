@@ -30,6 +30,15 @@ pub spec fn contradict(a: Reading, b: Reading) -> Bool {
     or (b.distance <= a.distance and b.aperture < a.aperture)
 }
 
+// No two of the readings that are nearer than `distance` contradict each other.
+pub spec fn agree_before(readings: [Reading], distance: Int) -> Bool {
+  every a in readings {
+    every b in readings {
+      if a.distance < distance and b.distance < distance { not contradict(a, b) }
+    }
+  }
+}
+
 pub spec fn has_point(readings: [Reading], point: Reading) -> Bool {
   any reading in readings {
     reading.distance == point.distance and reading.aperture == point.aperture
@@ -58,9 +67,17 @@ pub fn Curve.fit(readings: [Reading]) -> Curve {
     readings.has(near) and readings.has(far) and contradict(near, far)
   }
 
+  // The pair is the first that's met on the way out from the flash: they're neighbors, in order,
+  // and all the readings before the far one agree.
+  claim if fails Rejection.contradiction(near, far) {
+    near.distance <= far.distance
+      and not readings.any(reading => near.distance < reading.distance < far.distance)
+      and agree_before(readings, far.distance)
+  }
+
   claim if fails Rejection.too_few_distances {
     every a in readings {
-      every b in readings { a.distance == b.distance }
+      every b in readings { a.distance == b.distance and not contradict(a, b) }
     }
   }
 

@@ -29,6 +29,29 @@ test "two f-numbers at one distance are rejected, whichever comes first" {
   )
 }
 
+test "of several contradictions, the first on the way out from the flash is reported" {
+  // Line 1 contradicts every other line, and line 2 contradicts line 4.
+  expect fit([(4, 20), (3, 5), (1, 16), (2, 4)]) fails :contradiction(
+    Reading { line: 4, .. },
+    Reading { line: 2, .. },
+  )
+}
+
+test "readings at one distance are met in the file's order" {
+  expect fit([(1, 8), (2, 4), (2, 4), (2, 9), (2, 5)]) fails :contradiction(
+    Reading { line: 2, .. },
+    Reading { line: 4, .. },
+  )
+  expect fit([(1, 8), (2, 9), (2, 4)]) fails :contradiction(
+    Reading { line: 1, .. },
+    Reading { line: 2, .. },
+  )
+}
+
+test "two f-numbers at the only distance are a contradiction, and not too few" {
+  expect fit([(1, 8), (1, 4)]) fails :contradiction(_, _)
+}
+
 test "a curve needs two distances" {
   expect fit([]) fails :too_few_distances
   expect fit([(1, 8)]) fails :too_few_distances

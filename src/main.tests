@@ -85,6 +85,13 @@ test "a file that doesn't make a curve is rejected" with scenarios {
   })
 }
 
+test "the first bad line is reported, ahead of any contradiction" with scenarios {
+  with_tool(() => {
+    expect run_command("- aperture 1", input: "1 8\n2 16\n3 x\ny 2\n")
+      == stopped(3, "line 3: the f-number isn't a number")
+  })
+}
+
 test "mistakes on the command line" with scenarios {
   with_tool(() => {
     expect run_command("studio aperture f/8") == stopped(2, "the distance isn't a number")
