@@ -3,6 +3,7 @@ part proofs/curve
 
 import ./cubic { Cubic, Step }
 import ./number { Number }
+import ./pchip
 import ./slopes
 
 pub type Distance = Number where it >= 0
@@ -152,7 +153,12 @@ fn Curve.step(self, at: Int) -> Step {
 fn Curve.cubic(self, at: Int) -> Cubic {
   require 0 <= at < @readings.size - 1
 
-  claim result.step == @step(at)
+  claim result.step.width == @readings[at + 1].distance - @readings[at].distance
+  claim result.step.fall == @readings[at].aperture - @readings[at + 1].aperture
+
+  // Its tangents are PCHIP's slopes at its two readings, to within a unit across the whole step.
+  claim pchip.slope_at(@readings, at).times(result.step.width).rounds_down_to(result.near)
+  claim pchip.slope_at(@readings, at + 1).times(result.step.width).rounds_down_to(result.far)
 
   before: Step? = if at > 0 { @step(at - 1) } else { none }
   after: Step? = if at + 2 < @readings.size { @step(at + 1) } else { none }

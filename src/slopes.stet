@@ -3,7 +3,11 @@
 // Each formula is multiplied out, so that it needs only one division, and gives a Tangent of
 // `step`.
 import ./cubic { Cubic, Step, Tangent }
+import ./fraction { Fraction }
+import ./pchip
 import ./wide { product, quotient }
+
+spec fn secant(step: Step) -> Fraction { Fraction { top: step.fall, bottom: step.width } }
 
 // Returns the cubic across `step`, given the steps on either side of it, where there are any.
 pub fn cubic_across(step: Step, before: Step?, after: Step?) -> Cubic {
@@ -27,6 +31,8 @@ fn tangent(step: Step, neighbor: Step?, opposite: Step?) -> Tangent {
 // A weighted harmonic mean of the two steps' slopes, or level if either step is level.
 fn inner_tangent(step: Step, other: Step) -> Tangent {
   claim result <= 3 * step.fall
+  claim pchip.inner_slope(secant(step), secant(other)).times(step.width).rounds_down_to(result)
+  claim pchip.inner_slope(secant(other), secant(step)).times(step.width).rounds_down_to(result)
 
   if step.fall == 0 or other.fall == 0 { return 0 }
 
@@ -43,6 +49,7 @@ fn inner_tangent(step: Step, other: Step) -> Tangent {
 // The slope of the parabola through the three readings at this end, or level if that would rise.
 fn end_tangent(step: Step, other: Step) -> Tangent {
   claim result <= 2 * step.fall
+  claim pchip.end_slope(secant(step), secant(other)).times(step.width).rounds_down_to(result)
 
   dividend = product([2 * step.width + other.width, other.width, step.fall, 1])
     .sub(product([step.width, step.width, other.fall, 1]))
@@ -50,6 +57,9 @@ fn end_tangent(step: Step, other: Step) -> Tangent {
 
   divisor = product([step.width + other.width, other.width, 1, 1])
 
+  // The textbook's fraction has one more factor of the width, above and below.
+  spec exact = pchip.end_slope(secant(step), secant(other)).times(step.width)
+  proof fraction.cancels(exact, dividend.value(), divisor.value(), step.width)
   proof quotient_bound(dividend.value(), divisor.value(), 2 * step.fall + 1)
   quotient(dividend, divisor)
 }
