@@ -4,6 +4,7 @@
 // exact until one last division, so rounding can't make the curve rise or miss a reading.
 part proofs/cubic
 
+import big { Integer }
 import ./wide { product, quotient }
 import ./number { one }
 
@@ -28,8 +29,27 @@ pub spec fn Cubic.hermite(self, offset: Int) -> Int {
     + @far * (offset * offset * offset - offset * offset * width)
 }
 
-pub spec fn Cubic.rounded_hermite(self, offset: Int) -> Int {
-  @hermite(offset) / (@step.width * @step.width * @step.width)
+pub spec fn Cubic.scale(self) -> Int { @step.width * @step.width * @step.width }
+
+pub spec fn Cubic.rounded_hermite(self, offset: Int) -> Int { @hermite(offset) / @scale() }
+
+// Returns how far the f-number has fallen at `offset`, multiplied by width³ to keep it exact.
+fn Cubic.scaled_fall_at(self, offset: Length) -> Integer {
+  require offset <= @step.width
+
+  claim result.value() == @hermite(offset)
+
+  // This is the Bézier form, in which no term is negative.
+  rest = @step.width - offset
+  product([@near, offset, rest, rest])
+    .add(product([3 * @step.fall - @far, offset, offset, rest]))
+    .add(product([@step.fall, offset, offset, offset]))
+}
+
+fn Cubic.scaled(self, fall: Length) -> Integer {
+  claim result.value() == fall * @scale()
+
+  product([fall, @step.width, @step.width, @step.width])
 }
 
 // Returns how far the f-number has fallen at `offset`, rounded down to a whole unit.
@@ -42,32 +62,27 @@ pub fn Cubic.fall_at(self, offset: Length) -> Length {
   claim if offset == @step.width { result == @step.fall }
 
   proof stays_within_step(self, offset)
-
-  // This is the Bézier form, in which no term is negative.
-  rest = @step.width - offset
-  scaled = product([@near, offset, rest, rest])
-    .add(product([3 * @step.fall - @far, offset, offset, rest]))
-    .add(product([@step.fall, offset, offset, offset]))
-  quotient(scaled, product([@step.width, @step.width, @step.width, 1]))
+  quotient(@scaled_fall_at(offset), @scaled(1))
 }
 
 // Returns the last offset at which the f-number has fallen by no more than `fall`. Unlike Newton's
 // method, halving isn't troubled by a level slope, and takes at most 120 rounds.
+//
+// It can't use `fall_at`, which rounds, and so stays at one value for a long way on a gentle slope.
 pub fn Cubic.offset_for(self, fall: Length) -> Length {
   require fall < @step.fall
 
   claim result < @step.width
-  claim @rounded_hermite(result) <= fall < @rounded_hermite(result + 1)
+  claim @hermite(result) <= fall * @scale() < @hermite(result + 1)
 
-  proof stays_within_step(self, 0)
-
+  target = @scaled(fall)
   var low: Length = 0, high = @step.width
   while high - low > 1 {
     invariant 0 <= low < high <= @step.width
-    invariant @rounded_hermite(low) <= fall < @rounded_hermite(high)
+    invariant @hermite(low) <= fall * @scale() < @hermite(high)
 
     middle = low + (high - low) / 2
-    if @fall_at(middle) <= fall { low = middle } else { high = middle }
+    if @scaled_fall_at(middle).compare(target) <= 0 { low = middle } else { high = middle }
   }
 
   low

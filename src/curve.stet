@@ -165,6 +165,15 @@ fn Curve.cubic(self, at: Int) -> Cubic {
   slopes.cubic_across(@step(at), before, after)
 }
 
+// How far the cubic after reading `at` is above `aperture` at `distance`, with no rounding. It's
+// multiplied by the cubic's scale, so only its sign means much.
+spec fn Curve.excess(self, at: Int, distance: Int, aperture: Int) -> Int {
+  require 0 <= at < @readings.size - 1
+
+  (@readings[at].aperture - aperture) * @cubic(at).scale()
+    - @cubic(at).hermite(distance - @readings[at].distance)
+}
+
 pub fn Curve.aperture_at(self, distance: Number) -> Aperture {
   // It answers just when there's a reading on each side, or at that very distance.
   claim succeeds
@@ -219,9 +228,14 @@ pub fn Curve.distance_for(self, aperture: Number) -> Distance {
     }
   }
 
-  // The curve has the f-number at the answer, or passes it within the next unit of distance.
+  // Between two readings, the exact curve has the f-number at the answer, or passes it before the
+  // next unit of distance.
   claim if succeeds {
-    @aperture_at(result) == aperture or @aperture_at(result) > aperture > @aperture_at(result + 1)
+    every at in 0..@readings.size - 1 {
+      if @readings[at].aperture > aperture > @readings[at + 1].aperture {
+        @excess(at, result, aperture) >= 0 and @excess(at, result + 1, aperture) < 0
+      }
+    }
   }
 
   if not @farthest().aperture <= aperture <= @nearest().aperture { fail Refusal.out_of_range }

@@ -94,8 +94,19 @@ test "an f-number that was measured once gives its distance" {
 
 test "an f-number between readings gives the distance where the curve has it" {
   expect fit([(1, 16), (3, 8)]).distance_for(12 * one) == 2 * one
-  expect fit([(1, 16), (2, 8), (3, 4)]).distance_for(number.read("11.416666666666666667"))
-    == number.read("1.5")
+
+  // At 1.5 the curve is between these two f-numbers, and a distance is rounded down to a unit.
+  curve = fit([(1, 16), (2, 8), (3, 4)])
+  expect curve.distance_for(number.read("11.416666666666666666")) == number.read("1.5")
+  expect curve.distance_for(number.read("11.416666666666666667")) == number.read("1.5") - 1
+}
+
+test "a distance is found on the exact curve, however slowly the f-number falls" {
+  curve = Curve.fit([
+    Reading { line: 1, distance: one, aperture: 8 * one + 2 },
+    Reading { line: 2, distance: 1000 * one, aperture: 8 * one },
+  ])
+  expect curve.distance_for(8 * one + 1) == number.read("500.5")
 }
 
 test "a flat stretch is refused, and reported from end to end" {
