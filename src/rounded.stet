@@ -2,16 +2,49 @@
 //
 // A fixed count of decimal places could round an answer past a reading, or out of the measured
 // range. So an answer gets three more places than the most precise reading of its kind.
+part proofs/rounded
+
 import ./curve { Curve, Refusal }
 import ./number { Number, one }
 
 // The value of a decimal place, such as 0.001.
 type Place = Number where 1 <= it <= one / 1000
 
+// Returns the value of a decimal place, in units. Place 0 is the ones.
+pub spec fn place_value(place: Int) -> Int {
+  claim result >= 1
+
+  Int(10).power(number.max_places - place)
+}
+
+// Returns how many decimal places the most precise of these numbers has, or `least` if that's more.
+pub spec fn places_in(column: [Number], least: Int) -> Int {
+  decreases number.max_places - least
+  claim result >= least
+
+  if least >= number.max_places or every value in column { value % place_value(least) == 0 } {
+    least
+  } else {
+    places_in(column, least + 1)
+  }
+}
+
+// Returns the value of the last place that's printed, given the readings of the answer's kind.
+pub spec fn printed_place(column: [Number]) -> Int {
+  place_value(min(places_in(column, 0) + 3, number.max_places))
+}
+
+// `rounded` is the multiple of `place` that's nearest to `value`, or the higher one of two.
+pub spec fn is_rounded(rounded: Int, value: Int, place: Int) -> Bool {
+  place > 0 and rounded % place == 0 and -place < 2 * (rounded - value) <= place
+}
+
 pub fn aperture_at(fitted: Curve, distance: Number) -> i128 {
   claim succeeds == (fitted.aperture_at(distance) succeeds)
   claim if fails { fails Refusal.out_of_range }
 
+  spec place = printed_place(fitted.readings.map(reading => reading.aperture))
+  claim if succeeds { is_rounded(result, fitted.aperture_at(distance), place) }
   claim if succeeds { (result - fitted.aperture_at(distance)).abs() <= one / 2000 }
   claim if succeeds {
     every reading in fitted.readings {
@@ -28,6 +61,8 @@ pub fn distance_for(fitted: Curve, aperture: Number) -> i128 {
   claim (fails Refusal.out_of_range) == fitted.is_beyond_readings(aperture)
   claim if fails Refusal.flat_stretch(near, far) { fitted.is_whole_stretch(aperture, near, far) }
 
+  spec place = printed_place(fitted.readings.map(reading => reading.distance))
+  claim if succeeds { is_rounded(result, fitted.distance_for(aperture), place) }
   claim if succeeds { (result - fitted.distance_for(aperture)).abs() <= one / 2000 }
   claim if succeeds {
     every reading in fitted.readings {
@@ -39,22 +74,21 @@ pub fn distance_for(fitted: Curve, aperture: Number) -> i128 {
   round(fitted.distance_for(aperture), last_place(fitted.readings.map(reading => reading.distance)))
 }
 
-pub proof fn never_rises(fitted: Curve, near: Number, far: Number) {
-  require fitted.nearest().distance <= near <= far <= fitted.farthest().distance
-
-  claim aperture_at(fitted, near) >= aperture_at(fitted, far)
-
-  curve.never_rises(fitted, near, far)
-}
-
 // Returns the last place to print, which is the 18th at the finest.
 fn last_place(column: [Number]) -> Place {
+  claim result == printed_place(column)
   claim every value in column { value % result == 0 }
 
   var place: Place = one / 1000
+  spec var places = 0
   while column.any(value => value % (1000 * place) != 0) {
+    invariant 0 <= places < 15 and place == place_value(places + 3)
+    invariant places_in(column, 0) == places_in(column, places)
+
+    prove place_value(places) == 1000 * place by { cases places }
     if place <= 10 { return 1 }
     place /= 10
+    spec places += 1
   }
 
   place
@@ -64,7 +98,7 @@ fn last_place(column: [Number]) -> Place {
 fn round(value: Number, place: Place) -> i128 {
   require value >= 0
 
-  claim result % place == 0 and -place < 2 * (result - value) <= place
+  claim is_rounded(result, value, place)
 
   // It never passes a number that needs no rounding.
   claim every exact: Number {

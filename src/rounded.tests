@@ -27,3 +27,10 @@ test "a reading is given back in full" {
   expect aperture_text(lines, "1.000000000000000001") == "5.656854249492381"
   expect distance_text(lines, "5.656854249492381") == "1.000000000000000001"
 }
+
+test "each count of places in a reading gives three more in the answer, up to 18" {
+  places = each(0..=18)
+  last_digit = number.read("1e-{places}")
+  column: List<Number> = [20 * one, 7 * one + last_digit, 0]
+  expect last_place(column) == max(last_digit / 1000, 1)
+}
