@@ -50,6 +50,9 @@ pub type Rejection = contradiction(near: Reading, far: Reading) | too_few_distan
 
 // The readings may come in any order. One that repeats another exactly is only kept once.
 pub fn Curve.fit(readings: [Reading]) -> Curve {
+  claim never panics
+  claim terminates
+
   claim if succeeds {
     every reading in readings { has_point(result.readings, reading) }
   }
@@ -153,6 +156,8 @@ fn Curve.step(self, at: Int) -> Step {
 fn Curve.cubic(self, at: Int) -> Cubic {
   require 0 <= at < @readings.size - 1
 
+  claim never panics except ["deep recursion"]
+  claim terminates
   claim result.step.width == @readings[at + 1].distance - @readings[at].distance
   claim result.step.fall == @readings[at].aperture - @readings[at + 1].aperture
 

@@ -40,6 +40,8 @@ pub spec fn is_rounded(rounded: Int, value: Int, place: Int) -> Bool {
 }
 
 pub fn aperture_at(fitted: Curve, distance: Number) -> i128 {
+  claim never panics except ["deep recursion"]
+  claim terminates
   claim succeeds == (fitted.aperture_at(distance) succeeds)
   claim if fails { fails Refusal.out_of_range }
 
@@ -57,6 +59,8 @@ pub fn aperture_at(fitted: Curve, distance: Number) -> i128 {
 }
 
 pub fn distance_for(fitted: Curve, aperture: Number) -> i128 {
+  claim never panics except ["deep recursion"]
+  claim terminates
   claim succeeds == (fitted.distance_for(aperture) succeeds)
   claim (fails Refusal.out_of_range) == fitted.is_beyond_readings(aperture)
   claim if fails Refusal.flat_stretch(near, far) { fitted.is_whole_stretch(aperture, near, far) }

@@ -1,4 +1,7 @@
 // Exact arithmetic for the values along the way that outgrow an i128.
+//
+// The library recurses on huge numbers, so a caller's `never panics` has to allow "deep recursion".
+// The numbers here have fewer than 500 bits.
 import big { Integer }
 
 pub fn product(factors: [i128; 4]) -> Integer {
