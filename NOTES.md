@@ -13,7 +13,9 @@
 4. If an f-number suits a whole flat stretch, I'm told the stretch, and never one distance in it.
 5. A question outside what I measured is refused, however close it is. One inside it isn't, except
    by rule 4.
-6. When I'm given a distance for an f-number, the curve has that f-number there.
+6. When I'm given a distance for an f-number, it's the one distance where the curve has that
+   f-number, rounded to the last place that's printed. So it's off by at most half of that place, or
+   by less than one if that's the 18th.
 
 ## Other rules
 - The slopes are the usual ones for PCHIP: Fritsch and Butland's weighted harmonic mean at an inner
@@ -26,4 +28,9 @@
 - A header row has to be a comment, and a number is written with a point, not a decimal comma.
 - A question with more than 18 digits on either side of the point is a mistake on the command line
   (exit code 2), whether or not it's in range.
-- A half is rounded upward. The f-number that's printed isn't moved to a lens's nearest stop.
+- A half is rounded upward. An answer is first worked out to 18 places, with a distance rounded down
+  and an f-number up.
+- The curve's f-number at a printed distance needn't be just the one that was asked for. With the
+  readings `1 22` and `2 2`, f/12.009 is at 1.49955, which prints as 1.5, where the curve has f/12.
+  In the same way, an f-number just off a flat stretch can be given that stretch's end.
+- The f-number that's printed isn't moved to a lens's nearest stop.

@@ -170,13 +170,31 @@ fn Curve.cubic(self, at: Int) -> Cubic {
   slopes.cubic_across(@step(at), before, after)
 }
 
-// How far the cubic after reading `at` is above `aperture` at `distance`, with no rounding. It's
+// How far a cubic that starts at `near` is above `aperture` at `distance`, with no rounding. It's
 // multiplied by the cubic's scale, so only its sign means much.
-spec fn Curve.excess(self, at: Int, distance: Int, aperture: Int) -> Int {
-  require 0 <= at < @readings.size - 1
+spec fn excess(near: Reading, piece: Cubic, distance: Int, aperture: Int) -> Int {
+  (near.aperture - aperture) * piece.scale() - piece.hermite(distance - near.distance)
+}
 
-  (@readings[at].aperture - aperture) * @cubic(at).scale()
-    - @cubic(at).hermite(distance - @readings[at].distance)
+spec fn Curve.is_in_step(self, at: Int, distance: Int) -> Bool {
+  0 <= at < @readings.size - 1 and @readings[at].distance <= distance <= @readings[at + 1].distance
+}
+
+// These compare the exact curve with an f-number, at a distance in the measured range.
+pub spec fn Curve.is_above(self, distance: Int, aperture: Int) -> Bool {
+  every at in 0..@readings.size - 1 {
+    if @is_in_step(at, distance) and @cubic(at) returns piece {
+      excess(@readings[at], piece, distance, aperture) > 0
+    }
+  }
+}
+
+pub spec fn Curve.is_below(self, distance: Int, aperture: Int) -> Bool {
+  every at in 0..@readings.size - 1 {
+    if @is_in_step(at, distance) and @cubic(at) returns piece {
+      excess(@readings[at], piece, distance, aperture) < 0
+    }
+  }
 }
 
 pub fn Curve.aperture_at(self, distance: Number) -> Aperture {
@@ -220,17 +238,20 @@ fn Curve.step_holding(self, distance: Number) -> Int {
   @readings[1..].partition_point(reading => reading.distance < distance)
 }
 
+// As far as this reading shows, `distance` could be the one distance that suits `aperture`.
+spec fn is_on_right_side(reading: Reading, aperture: Int, distance: Int) -> Bool {
+  (if reading.aperture == aperture { distance == reading.distance })
+    and (if reading.aperture > aperture { distance >= reading.distance })
+    and (if reading.aperture < aperture { distance < reading.distance })
+}
+
 pub fn Curve.distance_for(self, aperture: Number) -> Distance {
   claim (fails Refusal.out_of_range) == @is_beyond_readings(aperture)
   claim if fails Refusal.flat_stretch(near, far) { @is_whole_stretch(aperture, near, far) }
 
   // An answer is never one of two distances at which this f-number was measured.
   claim if succeeds {
-    every reading in @readings {
-      (if reading.aperture == aperture { result == reading.distance })
-        and (if reading.aperture > aperture { result >= reading.distance })
-        and (if reading.aperture < aperture { result < reading.distance })
-    }
+    every reading in @readings { is_on_right_side(reading, aperture, result) }
   }
 
   // Between two readings, the exact curve has the f-number at the answer, or passes it before the
@@ -238,7 +259,8 @@ pub fn Curve.distance_for(self, aperture: Number) -> Distance {
   claim if succeeds {
     every at in 0..@readings.size - 1 {
       if @readings[at].aperture > aperture > @readings[at + 1].aperture {
-        @excess(at, result, aperture) >= 0 and @excess(at, result + 1, aperture) < 0
+        excess(@readings[at], @cubic(at), result, aperture) >= 0
+          and excess(@readings[at], @cubic(at), result + 1, aperture) < 0
       }
     }
   }

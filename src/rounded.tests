@@ -34,3 +34,22 @@ test "each count of places in a reading gives three more in the answer, up to 18
   column: List<Number> = [20 * one, 7 * one + last_digit, 0]
   expect last_place(column) == max(last_digit / 1000, 1)
 }
+
+test "a printed distance is the nearest to where the curve has the f-number" {
+  // The curve has f/12.01 at 1.4995, f/12 at 1.5 and f/11.99 at 1.5005.
+  lines: List<Str> = ["1 22", "2 2"]
+  expect distance_text(lines, "12.010000000000000001") == "1.499"
+  expect distance_text(lines, each("12.01", "12.009", "12", "11.990000000000000001")) == "1.5"
+  expect distance_text(lines, "11.99") == "1.501"
+}
+
+test "an f-number just off a flat stretch can be rounded to its end, but not into it" {
+  lines: List<Str> = ["1 16", "2 8", "4 8", "6 4"]
+  expect distance_text(lines, "8.000000001") == "2"
+  expect distance_text(lines, "7.999999999") == "4"
+}
+
+test "at 18 places, a distance is rounded down" {
+  expect distance_text(["0 8", "1 5", "1.000000000000001 4.999999999999997"], "6")
+    == "0.666666666666666666"
+}

@@ -19,7 +19,15 @@ proof fn gaps_are_nonnegative(
   require 0 <= first <= top, 0 <= second <= top
   require left >= 0, right >= 0, 0 <= middle <= left + right
 
-  claim first * left + (second - first) * middle + (top - second) * right >= 0
+  spec gaps = first * left + (second - first) * middle + (top - second) * right
+  claim gaps >= 0
+  claim if top > 0 and left > 0 and right > 0 and 0 < middle < left + right { gaps > 0 }
+}
+
+proof fn product_is_positive(a: Int, b: Int) {
+  require a > 0, b > 0
+
+  claim a * b > 0
 }
 
 // Between the offsets `a` and `b`, the cubic grows by (b - a) times such a sum.
@@ -27,6 +35,9 @@ proof fn bezier_grows(first: Int, second: Int, fall: Int, width: Int, a: Int, b:
   require 0 <= first <= 3 * fall, 0 <= second <= 3 * fall, 0 <= a <= b <= width
 
   claim bezier(first, second, fall, a, width - a) <= bezier(first, second, fall, b, width - b)
+  claim if fall > 0 and a < b {
+    bezier(first, second, fall, a, width - a) < bezier(first, second, fall, b, width - b)
+  }
 
   rest_a = width - a
   rest_b = width - b
@@ -42,6 +53,14 @@ proof fn bezier_grows(first: Int, second: Int, fall: Int, width: Int, a: Int, b:
   gaps_are_nonnegative(first, second, 3 * fall, left, middle, right)
   gaps = first * left + (second - first) * middle + (3 * fall - second) * right
   mul_nonnegative(b - a, gaps)
+  if fall > 0 and a < b {
+    prove left > 0
+    prove right > 0
+    prove middle > 0
+    prove x * x + x * y + y * y > 0
+    prove gaps > 0
+    product_is_positive(b - a, gaps)
+  }
 }
 
 proof fn division_keeps_order(a: Int, b: Int, divisor: Int) {
@@ -55,6 +74,9 @@ pub proof fn never_turns_back(cubic: Cubic, a: Int, b: Int) {
 
   claim 0 <= cubic.hermite(a) <= cubic.hermite(b)
   claim 0 <= cubic.rounded_hermite(a) <= cubic.rounded_hermite(b)
+
+  // Nor is it level along any part of a step that falls.
+  claim if cubic.step.fall > 0 and a < b { cubic.hermite(a) < cubic.hermite(b) }
 
   width = cubic.step.width
   bezier_grows(cubic.near, 3 * cubic.step.fall - cubic.far, cubic.step.fall, width, 0, a)
@@ -72,4 +94,24 @@ pub proof fn stays_within_step(cubic: Cubic, offset: Int) {
 
   width = cubic.step.width
   never_turns_back(cubic, offset, width)
+}
+
+// Compares the exact fall at `offset` with any `fall` that the step doesn't pass through.
+pub proof fn is_between_ends(cubic: Cubic, offset: Int, fall: Int) {
+  require 0 <= offset <= cubic.step.width
+
+  spec fallen = cubic.hermite(offset)
+  spec target = fall * cubic.scale()
+  claim if fall <= 0 { fallen >= target }
+  claim if fall < 0 or (fall == 0 and cubic.step.fall > 0 and offset > 0) { fallen > target }
+  claim if fall >= cubic.step.fall { fallen <= target }
+  claim if fall > cubic.step.fall
+      or (fall == cubic.step.fall and fall > 0 and offset < cubic.step.width) {
+    fallen < target
+  }
+
+  never_turns_back(cubic, 0, offset)
+  never_turns_back(cubic, offset, cubic.step.width)
+  prove cubic.scale() > 0
+  prove cubic.hermite(cubic.step.width) == cubic.step.fall * cubic.scale()
 }

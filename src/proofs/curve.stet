@@ -12,3 +12,55 @@ pub proof fn never_rises(curve: Curve, near: Number, far: Number) {
     cubic.never_turns_back(curve.cubic(at), near - start, far - start)
   }
 }
+
+// An f-number that's answered suits no other distance.
+pub proof fn crosses_once(curve: Curve, aperture: Number, distance: Number) {
+  require curve.distance_for(aperture) succeeds
+
+  claim if distance < curve.distance_for(aperture) { curve.is_above(distance, aperture) }
+  claim if distance > curve.distance_for(aperture) { curve.is_below(distance, aperture) }
+
+  answer = curve.distance_for(aperture)
+  prove every at in 0..curve.readings.size - 1 {
+    if curve.is_in_step(at, distance) and curve.cubic(at) returns piece {
+      (if distance < answer { excess(curve.readings[at], piece, distance, aperture) > 0 })
+        and (if distance > answer { excess(curve.readings[at], piece, distance, aperture) < 0 })
+    }
+  } by {
+    if curve.is_in_step(at, distance) and curve.cubic(at) returns piece {
+      near = curve.readings[at]
+      crosses_once_in_step(near, curve.readings[at + 1], piece, aperture, answer, distance)
+    }
+  }
+}
+
+proof fn crosses_once_in_step(
+  near: Reading,
+  far: Reading,
+  piece: Cubic,
+  aperture: Int,
+  answer: Int,
+  distance: Int,
+) {
+  require piece.step.width == far.distance - near.distance
+  require piece.step.fall == near.aperture - far.aperture
+  require near.distance <= distance <= far.distance
+
+  // These are what `distance_for` claims of its answer.
+  require is_on_right_side(near, aperture, answer), is_on_right_side(far, aperture, answer)
+  require if near.aperture > aperture > far.aperture {
+    excess(near, piece, answer, aperture) >= 0 and excess(near, piece, answer + 1, aperture) < 0
+  }
+
+  claim if distance < answer { excess(near, piece, distance, aperture) > 0 }
+  claim if distance > answer { excess(near, piece, distance, aperture) < 0 }
+
+  offset = distance - near.distance
+  if not near.aperture > aperture > far.aperture {
+    cubic.is_between_ends(piece, offset, near.aperture - aperture)
+  } else if distance < answer {
+    cubic.never_turns_back(piece, offset, answer - near.distance)
+  } else if distance > answer {
+    cubic.never_turns_back(piece, answer + 1 - near.distance, offset)
+  }
+}

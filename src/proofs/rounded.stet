@@ -29,3 +29,15 @@ pub proof fn never_rises(fitted: Curve, near: Number, far: Number) {
     printed_place(fitted.readings.map(reading => reading.aperture)),
   )
 }
+
+// The curve has the f-number within half of the last printed place, and nowhere else.
+pub proof fn distance_is_within_half_a_place(fitted: Curve, aperture: Number, distance: Number) {
+  require distance_for(fitted, aperture) succeeds
+
+  spec printed = distance_for(fitted, aperture)
+  spec place = printed_place(fitted.readings.map(reading => reading.distance))
+  claim if 2 * (printed - distance) > place { fitted.is_above(distance, aperture) }
+  claim if 2 * (distance - printed) >= place { fitted.is_below(distance, aperture) }
+
+  curve.crosses_once(fitted, aperture, distance)
+}
