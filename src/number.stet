@@ -18,14 +18,46 @@ pub table Problem | message: Str {
 
 // Reads text such as "5.6", "-.5" or "1.2e3". It never rounds.
 pub fn read(source: Str) -> Number {
+  claim never panics
+
+  // A number is rejected only for its length, and otherwise has just the value of its digits.
+  claim match decimal.split(source) {
+    none => fails Problem.malformed
+    some(written) => {
+      (digits, exponent) = written.significant()
+      size = value_of_digits(digits, 10) * pow10(exponent + 18)
+      if exponent < -18 {
+        fails Problem.too_precise
+      } else if digits.size + exponent > 18 {
+        fails Problem.too_large
+      } else {
+        succeeds and result == if written.is_negative { -size } else { size }
+      }
+    }
+  }
+
   written = decimal.split(source) else fail Problem.malformed
   (digits, exponent) = written.significant()
   if exponent < -max_places { fail Problem.too_precise }
   if digits.size + exponent > max_places { fail Problem.too_large }
 
   var units: i128 = 0
-  for digit in digits.bytes { units = units * 10 + (digit - '0') }
-  for _ in 0..exponent + max_places { units *= 10 }
+  for at, digit in digits.bytes {
+    invariant units == value_of_digits(digits.bytes[..at], 10) and 0 <= units < pow10(at)
+
+    proof pow10_grows(at + 1, 36)
+    units = units * 10 + (digit - '0')
+  }
+
+  for zeros in 0..exponent + max_places {
+    invariant units == value_of_digits(digits, 10) * pow10(zeros)
+    invariant 0 <= units < pow10(digits.size + zeros)
+
+    proof pow10_grows(digits.size + zeros + 1, 36)
+    units *= 10
+  }
+
+  proof pow10_grows(digits.size + exponent + max_places, 36)
   if written.is_negative { -units } else { units }
 }
 

@@ -23,3 +23,18 @@ expect text(read("-0.50")) == "-0.5"
 expect text(0) == "0"
 
 test "a number reads back as it was written" (value: Number) { expect read(text(value)) == value }
+
+type Digits = Int where 0 <= it < 1_000_000_000_000_000_000
+
+// The proof starts from the library's significant digits, so this covers finding them.
+test "moving the point and changing the exponent to match keeps the value" (
+  whole: Digits,
+  fraction: Digits,
+  position: u8,
+) {
+  digits = whole.zero_pad(18) + fraction.zero_pad(18)
+  point = Int(position) % 37
+  source = "{digits[..point]}.{digits[point..]}e{18 - point}"
+  expect read(source) == i128(whole) * one + fraction
+  expect read("-{source}") == -(i128(whole) * one + fraction)
+}

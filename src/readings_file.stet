@@ -18,6 +18,9 @@ pub fn read_aperture(source: Str) -> Number {
 
 // Returns none for a line that's blank, or only a comment.
 pub fn read_line(line: Int, source: [u8]) -> Reading? {
+  claim never panics
+  claim terminates
+
   (before_comment, _) = source.cut('#')
   content = before_comment.utf8_lossy()
   if content.is_blank() { return none }
