@@ -1,6 +1,7 @@
-// Compares the program with PCHIP as textbooks give it, in floats. The model shares no code with
-// the program, and allows for data that rises, as the general method does.
-import server/scenarios { run_command }
+// Compares the program with PCHIP as textbooks give it, in floats, and with a plain search for
+// contradictions. The models share no code with the program, and the first allows for data that
+// rises, as the general method does.
+import server/scenarios { CommandResult, run_command }
 import ./curve { Curve, Reading }
 import ./main
 import ./number
@@ -126,6 +127,54 @@ test "the command prints the model's distance, or its flat stretch" (
       x = float(outcome.stdout)
       expect pchip(xs, ys, max(x - printing_error, xs[0])) >= y
       expect pchip(xs, ys, min(x + printing_error, xs[xs.size - 1])) <= y
+    }
+  })
+}
+
+// With so few values, a file often has repeats, flat stretches and several contradictions.
+type Small = Int where 1 <= it <= 4
+data Point { distance: Small, aperture: Small }
+type SmallFile = List<Point> where it.size <= 6
+
+fn point_text(file: [Point], at: Int) -> Text {
+  "f/{file[at].aperture} at {file[at].distance} (line {at + 1})"
+}
+
+// Walks out from the flash, and compares each reading with all those that it has passed.
+fn rejection(file: [Point]) -> Text? {
+  var passed = List<Int>()
+  for distance in 1..=4 {
+    for at, point in file {
+      if point.distance != distance or passed.any(other => file[other] == point) { continue }
+
+      far = point_text(file, at)
+      if passed.first_where(other => file[other].distance == distance) is some(near) {
+        return "{point_text(file, near)} and {far} disagree about one distance"
+      }
+
+      if passed.last_where(other => file[other].aperture < point.aperture) is some(near) {
+        return "the f-number rises with distance, from {point_text(file, near)} to {far}"
+      }
+
+      passed.push(at)
+    }
+  }
+
+  if passed.size < 2 { "a curve needs readings at two or more distances" } else { none }
+}
+
+test "the command rejects the files that the model does, and names the same lines" (file: SmallFile)
+    with scenarios {
+  input = file.map(point => "{point.distance} {point.aperture}\n").join("")
+  scenarios.run(main.main, autostart: false, () => {
+    if rejection(file) is some(message) {
+      expect run_command("- aperture 1", input: input)
+        == CommandResult { exit_code: 3, stderr: "flashmeter: {message}\n" }
+    } else {
+      for point in file {
+        expect run_command("- aperture {point.distance}", input: input)
+          == CommandResult { stdout: "f/{point.aperture}\n" }
+      }
     }
   })
 }
