@@ -86,10 +86,11 @@ fn last_place(column: [Number]) -> Place {
   var place: Place = one / 1000
   spec var places = 0
   while column.any(value => value % (1000 * place) != 0) {
+    // The readings have at least `places` decimal places, and `place` is three further on.
     invariant 0 <= places < 15 and place == place_value(places + 3)
     invariant places_in(column, 0) == places_in(column, places)
 
-    prove place_value(places) == 1000 * place by { cases places }
+    prove place_value(places) == 1000 * place
     if place <= 10 { return 1 }
     place /= 10
     spec places += 1

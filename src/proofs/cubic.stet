@@ -45,28 +45,18 @@ proof fn bezier_grows(first: Int, second: Int, fall: Int, width: Int, a: Int, b:
   middle = 2 * a * rest_a + a * rest_b + b * rest_a + 2 * b * rest_b
   right = a * a + a * b + b * b
 
-  // The middle weight can't outweigh the other two, since x² + xy + y² is never negative.
   x = rest_a - a
   y = rest_b - b
+
+  // The middle weight can't outweigh the other two, since x² + xy + y² is never negative.
   prove left + right - middle == x * x + x * y + y * y
 
   gaps_are_nonnegative(first, second, 3 * fall, left, middle, right)
   gaps = first * left + (second - first) * middle + (3 * fall - second) * right
-  mul_nonnegative(b - a, gaps)
   if fall > 0 and a < b {
-    prove left > 0
-    prove right > 0
-    prove middle > 0
     prove x * x + x * y + y * y > 0
-    prove gaps > 0
     product_is_positive(b - a, gaps)
   }
-}
-
-proof fn division_keeps_order(a: Int, b: Int, divisor: Int) {
-  require 0 <= a <= b, divisor > 0
-
-  claim 0 <= a / divisor <= b / divisor
 }
 
 pub proof fn never_turns_back(cubic: Cubic, a: Int, b: Int) {
@@ -81,7 +71,6 @@ pub proof fn never_turns_back(cubic: Cubic, a: Int, b: Int) {
   width = cubic.step.width
   bezier_grows(cubic.near, 3 * cubic.step.fall - cubic.far, cubic.step.fall, width, 0, a)
   bezier_grows(cubic.near, 3 * cubic.step.fall - cubic.far, cubic.step.fall, width, a, b)
-  division_keeps_order(cubic.hermite(a), cubic.hermite(b), width * width * width)
 }
 
 pub proof fn stays_within_step(cubic: Cubic, offset: Int) {
@@ -112,6 +101,5 @@ pub proof fn is_between_ends(cubic: Cubic, offset: Int, fall: Int) {
 
   never_turns_back(cubic, 0, offset)
   never_turns_back(cubic, offset, cubic.step.width)
-  prove cubic.scale() > 0
   prove cubic.hermite(cubic.step.width) == cubic.step.fall * cubic.scale()
 }
