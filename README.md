@@ -44,24 +44,47 @@ Build it with `stet build`, which writes tmp/main. Then:
 There is none in any comparison. Numbers are exact decimals, with up to 18 digits on each side of
 the point, and a longer one is rejected, never rounded. So f/8.0 matches a flat stretch at f/8, and
 f/8.001 doesn't. An answer is rounded to three more decimal places than the most precise reading of
-its kind has, or 18 at most, and is printed without trailing zeros.
+its kind has, or 18 at most, and is printed without trailing zeros. A reading's own trailing zeros
+don't count, so 8.00 has no decimal places.
 
 ## What's proved
-These hold for all readings and questions, from the numbers that were read to the number that's to
-be printed.
-- Readings are accepted just when they cover two distances and no two contradict each other. A pair
-  that's named really does contradict. No reading is lost or made up.
+These hold for all readings and questions, from the numbers that were read to the number or refusal
+that's to be printed.
+- Readings are accepted just when they cover two distances and no two contradict each other. No
+  reading is lost or made up.
+- A pair that's named really does contradict, and is the nearest to the flash: no reading lies
+  between the two, and all the readings nearer than the far one agree.
+- The curve is PCHIP's. Between two neighboring readings it's their Hermite cubic, with the slopes
+  that the textbook's formulas give there. A slope is rounded down, by less than 10⁻¹⁸ of an
+  f-number across the whole step.
 - The curve passes through every reading, overshoots none, and never rises with distance. All three
-  still hold after rounding.
+  still hold of the printed f-number.
 - A question is refused as out of range just when it's beyond every reading.
-- An f-number that was measured at two or more distances is refused, with the whole of its flat
-  stretch. Every other question in range is answered.
-- Before rounding, the distance that's given for an f-number is within 10⁻¹⁸ of where the curve has
-  or passes that f-number. Rounding moves an answer by at most 0.0005, and never past a reading.
+- An f-number that was measured at two or more distances is refused, with the two ends of its whole
+  flat stretch. Every other question in range is answered.
+- An answer is worked out to 18 places, and then rounded to the nearest, at just the place that
+  Tolerance gives. That never takes it past a reading.
+- A printed distance is within half of its last place (before trailing zeros are dropped) of the one
+  distance where the curve has that f-number. At 18 places, it's within 10⁻¹⁸. The curve is above the
+  f-number at any distance nearer than that, and below it at any that's farther. At the printed
+  distance itself, the curve's f-number may differ from the one that was asked for.
+
+Two more are proved of single parts:
+- Given a number's sign, significant digits and exponent, it's read exactly, or is rejected for
+  having more than 18 digits on one side of the point.
+- Reading a line, fitting the curve and answering a question always end, and never panic. That
+  leaves out running out of memory, or out of stack in the big-number library.
+
+The proofs take their definitions as given. The main ones for a reviewer to read are the slopes in
+src/pchip.stet (with the arithmetic in src/fraction.stet), `Cubic.hermite` in src/cubic.stet, and
+`printed_place` in src/rounded.stet.
 
 ## What's only tested
-- That the slopes are PCHIP's. They're compared with worked examples, and with a separate textbook
-  version on generated readings.
-- Reading the file and the command line, printing numbers, the messages and the exit codes.
-- That no input crashes it. The proofs cover calls that return, and overflow is checked at run time.
-- Size: a million readings take under a second, and about 125 MB.
+- That those definitions are the right ones. Answers are compared with worked examples, and with a
+  separate PCHIP in floats on generated readings.
+- Splitting the file into lines and fields, finding a number's digits, and reading the command line.
+- Which lines are named when several readings share a distance, and that a bad line comes first.
+- That the command prints the answer that was proved: calling the right function, writing numbers,
+  the messages and the exit codes. Overflow and indexes in that code are checked at run time.
+- Size: a script checks the answers for a million readings. Measured by hand, they take under a
+  second, and about 125 MB.
