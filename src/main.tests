@@ -37,6 +37,19 @@ test "readings can come from standard input, as a spreadsheet saves them" with s
   })
 }
 
+test "a comment ends at a carriage return, and hides no reading after it" with scenarios {
+  with_tool(() => {
+    expect run_command("- aperture 2", input: "1 22 # near\r2 11\n4 5.6\n") == answered("f/11")
+    expect run_command("- aperture 2", input: "# metres\r1,22\r2,11\r") == answered("f/11")
+    expect run_command("- distance 8", input: "1 22\n2 8 # wall\r3 8\n4 5.6\n")
+      == stopped(1, "f/8 has no single distance: the curve is flat from 2 to 3")
+    expect run_command("- aperture 3", input: "1 22\n2 8 # wall\r3 16\n4 5.6\n") == stopped(
+      3,
+      "the f-number rises with distance, from f/8 at 2 (line 2) to f/16 at 3 (line 3)",
+    )
+  })
+}
+
 test "a flat stretch is refused, and is the reason" with scenarios {
   with_tool(() => {
     expect run_command("studio distance 8.0")
