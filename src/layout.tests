@@ -1,0 +1,66 @@
+// However a file's lines are ended and commented, the command reads the lines that an editor shows.
+import server/scenarios { CommandResult, run_command }
+import ./main
+
+table Ending          | characters: Str {
+  lf                  | "\n"
+  cr_lf               | "\r\n"
+  cr                  | "\r"
+  next_line           | "\u{85}"
+  line_separator      | "\u{2028}"
+  paragraph_separator | "\u{2029}"
+}
+
+type Comment = words(Text) | old_reading
+
+data Line { has_reading: Bool, comment: Comment?, ending: Ending }
+type Lines = List<Line> where it.size <= 6
+
+// The f-number halves at each line, so the curve misses any reading that's dropped.
+fn aperture_on(line_number: Int) -> Int { 256 / Int(2).pow(line_number) }
+
+fn comment_text(comment: Comment) -> Text {
+  match comment {
+    :words(words) => {
+      var text = "# {words}"
+      for ending in Ending.all { text = text.replace(ending.characters, " ") }
+      text
+    }
+    :old_reading => "#1 999"  // This would contradict the others if it were read.
+  }
+}
+
+// A reading's distance is the number of its line.
+fn file_text(lines: [Line]) -> Text {
+  var text = ""
+  for at, line in lines {
+    if line.has_reading { text.add("{at + 1} {aperture_on(at + 1)}") }
+    if line.comment is some(comment) { text.add(comment_text(comment)) }
+
+    // An empty line between a CR and an LF can't be written, since those two are one ending.
+    if text.ends_with("\r") and line.ending == :lf { text.push(' ') }
+    text.add(line.ending.characters)
+  }
+
+  text
+}
+
+test "every reading counts, and no comment does" (lines: Lines) with scenarios {
+  input = file_text(lines) + "7 2\n8 1"
+  scenarios.run(main.main, autostart: false, () => {
+    for at, line in lines {
+      outcome = run_command("- aperture {at + 1}", input: input)
+      measured = CommandResult { stdout: "f/{aperture_on(at + 1)}\n" }
+      expect (outcome == measured) == line.has_reading
+    }
+  })
+}
+
+test "a message counts lines as an editor does" (lines: Lines) with scenarios {
+  scenarios.run(main.main, autostart: false, () => {
+    expect run_command("- aperture 1", input: file_text(lines) + "7 x") == CommandResult {
+      exit_code: 3,
+      stderr: "flashmeter: line {lines.size + 1}: the f-number isn't a number\n",
+    }
+  })
+}
