@@ -35,6 +35,8 @@ Build it with `stet build`, which writes tmp/main. Then:
 - Each line has a distance and then an f-number, separated by spaces or a comma. The f-number may
   start with `f/`. `#` starts a comment, and blank lines are skipped. `-` as the file reads standard
   input.
+- A line ends at LF, CR LF or CR, or at Unicode's NEL, line separator or paragraph separator. A file
+  may mix them.
 - Distances are in any one unit, and can't be negative. F-numbers are above 0.
 - The lines can be in any order, and must cover at least two distances.
 - A reading that's repeated exactly counts once. Two different f-numbers at one distance are
@@ -83,8 +85,9 @@ src/pchip.stet (with the arithmetic in src/fraction.stet), `Cubic.hermite` in sr
 - That those definitions are the right ones. Answers are compared with worked examples, and with a
   separate PCHIP in floats on generated readings.
 - Splitting the file into lines and fields, finding a number's digits, and reading the command line.
+  Generated files mix every line ending with comments, and each of their readings has to count.
 - Which lines are named when several readings share a distance, and that a bad line comes first.
 - That the command prints the answer that was proved: calling the right function, writing numbers,
   the messages and the exit codes. Overflow and indexes in that code are checked at run time.
 - Size: a script checks the answers for a million readings. Measured by hand, they take under a
-  second, and about 125 MB.
+  second, and 120 to 140 MB.

@@ -34,9 +34,11 @@ fn failure(trouble: Trouble, message: Str) -> Failure { Failure { trouble, messa
 
 fn load_curve(file: cli.FileOrDash) -> Curve {
   var readings = List<Reading>(), line = 0
-  io.reader_or_stdin(file.path()).each_line(source => {
-    line += 1
-    if readings_file.read_line(line, source) is some(reading) { readings.push(reading) }
+  io.reader_or_stdin(file.path()).each_line(piece => {
+    for source in readings_file.lines_in(piece) {
+      line += 1
+      if readings_file.read_line(line, source) is some(reading) { readings.push(reading) }
+    }
   }) catch e {
     match e {
       BadLine(bad) => fail failure(:rejected, messages.bad_line(bad))

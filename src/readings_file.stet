@@ -11,6 +11,23 @@ pub type Problem =
 
 pub data BadLine { line: Int, problem: Problem }
 
+// io.Reader ends a line at LF or CR LF, but an editor can end one at these too. If one was missed,
+// a comment would run on, and hide the readings after it.
+const other_line_endings: List<Text> = ["\r", "\u{85}", "\u{2028}", "\u{2029}"]
+
+// Splits what io.Reader takes for one line into the lines that it holds.
+pub fn lines_in(source: [u8]) -> List<[u8]> {
+  claim never panics
+  claim terminates
+
+  var lines: List<[u8]> = [source]
+  for ending in other_line_endings {
+    if source.contains(ending) { lines = lines.flat_map(line => line.split_bytes(ending)) }
+  }
+
+  lines
+}
+
 // Reads "5.6" or "f/5.6".
 pub fn read_aperture(source: Str) -> Number {
   number.read(source.strip_prefix("f/") else source.strip_prefix("F/") else source)

@@ -9,6 +9,9 @@ awk 'BEGIN { for (i = 0; i < 1000000; i++) { d = (i * 7919) % 1000000 + 1; print
 test "$("$PROGRAM" readings aperture 250000.25)" = f/750000.75
 test "$("$PROGRAM" readings distance 1.5)" = 999999.5
 
+# With no LF at all, the whole file arrives in one piece.
+test "$(tr '\n' '\r' < readings | "$PROGRAM" - distance 1.5)" = 999999.5
+
 echo '1000001 2' >> readings
 code=0
 "$PROGRAM" readings aperture 1 2> err || code=$?
