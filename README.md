@@ -30,6 +30,7 @@ Build it with `stet build`, which writes tmp/main. Then:
 | 1 | The question was refused: it's out of range, or matches a flat stretch. |
 | 2 | The command line is wrong, or the file can't be read. |
 | 3 | The readings were rejected: a bad line, a pair that contradict each other, or too few. |
+| 101 | The answer couldn't be written, as on a full disk. |
 
 ## Readings
 - Each line has a distance and then an f-number, separated by spaces or a comma. The f-number may
@@ -52,13 +53,13 @@ don't count, so 8.00 has no decimal places.
 ## What's proved
 These hold for all readings and questions, from the numbers that were read to the number or refusal
 that's to be printed.
-- Readings are accepted just when they cover two distances and no two contradict each other. No
-  reading is lost or made up.
+- Readings are accepted just when they cover two distances and no two contradict each other. The
+  curve has all the readings that were found, and no others. Finding them is only tested.
 - A pair that's named really does contradict, and is the nearest to the flash: no reading lies
   between the two, and all the readings nearer than the far one agree.
 - The curve is PCHIP's. Between two neighboring readings it's their Hermite cubic, with the slopes
   that the textbook's formulas give there. A slope is rounded down, by less than 10⁻¹⁸ of an
-  f-number across the whole step.
+  f-number across the whole step. The rules below are about the curve with those rounded slopes.
 - The curve passes through every reading, overshoots none, and never rises with distance. All three
   still hold of the printed f-number.
 - A question is refused as out of range just when it's beyond every reading.
