@@ -3,7 +3,7 @@
 import cli
 import io
 import system
-import ./curve { Curve, Reading }
+import ./curve { Curve }
 import ./messages
 import ./number
 import ./readings_file { BadLine }
@@ -33,11 +33,11 @@ type Failure { trouble: Trouble, message: Text }
 fn failure(trouble: Trouble, message: Str) -> Failure { Failure { trouble, message } }
 
 fn load_curve(file: cli.FileOrDash) -> Curve {
-  var readings = List<Reading>(), line = 0
+  var contents = readings_file.Contents {}, line = 0
   io.reader_or_stdin(file.path()).each_line(piece => {
     for source in readings_file.lines_in(piece) {
       line += 1
-      if readings_file.read_line(line, source) is some(reading) { readings.push(reading) }
+      contents.add_line(line, source)
     }
   }) catch e {
     match e {
@@ -46,7 +46,7 @@ fn load_curve(file: cli.FileOrDash) -> Curve {
     }
   }
 
-  Curve.fit(readings) catch e { fail failure(:rejected, messages.rejection(e)) }
+  Curve.fit(contents.readings) catch e { fail failure(:rejected, messages.rejection(e)) }
 }
 
 fn answer(options: Options) -> Text {

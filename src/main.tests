@@ -98,6 +98,26 @@ test "a file that doesn't make a curve is rejected" with scenarios {
   })
 }
 
+test "the metered settings can be anywhere, and change no answer" with scenarios {
+  with_tool(() => {
+    expect run_command("- aperture 2", input: "power 1/4\n1 16\nISO,200\n3 8\n") == answered("f/12")
+  })
+}
+
+test "a wrong or second line for a setting is a bad line" with scenarios {
+  with_tool(() => {
+    for (lines, message) in [
+      ("iso 0", "line 3: the ISO must be a whole number from 1 to 1000000"),
+      ("power 0.5", "line 3: the power must be 1, or 1/N with a whole N from 1 to 1024"),
+      ("iso 100 200", "line 3: expected a distance and an f-number, as in: 1.5 f/8"),
+      ("iso 100\npower 1\nISO 100", "line 5: the ISO was already given"),
+      ("power 1\npower 1/2\n4 x", "line 4: the power was already given"),
+    ] {
+      expect run_command("- aperture 1", input: "1 16\n3 8\n{lines}") == stopped(3, message)
+    }
+  })
+}
+
 test "the first bad line is reported, ahead of any contradiction" with scenarios {
   with_tool(() => {
     expect run_command("- aperture 1", input: "1 8\n2 16\n3 x\ny 2\n")

@@ -1,9 +1,12 @@
 // The words for each rejection and refusal.
 import ./curve { Curve, Reading, Refusal, Rejection }
+import ./exposure { Setting }
 import ./number { Number }
 import ./readings_file { BadLine }
 
 pub fn f_number(aperture: i128) -> Text { "f/{number.text(aperture)}" }
+
+pub fn bad_setting(setting: Setting) -> Text { "{setting.title} must be {setting.form}" }
 
 pub fn bad_line(bad: BadLine) -> Text {
   reason = match bad.problem {
@@ -12,6 +15,8 @@ pub fn bad_line(bad: BadLine) -> Text {
     :bad_aperture(problem) => "the f-number {problem.message}"
     :negative_distance => "the distance can't be negative"
     :aperture_not_positive => "the f-number must be above 0"
+    :bad_setting(setting) => bad_setting(setting)
+    :second_setting(setting) => "{setting.title} was already given"
   }
 
   "line {bad.line}: {reason}"

@@ -1,7 +1,12 @@
 test "each way to write a reading" {
   source = each("1.5 8", " 1.5\t8 ", "1.5,8", "1.5 , f/8", "1.50 F/8.0", "1.5 8# softbox, left")
   expect read_line(7, source)
-    == Reading { line: 7, distance: number.read("1.5"), aperture: number.read("8") }
+    == :reading(Reading { line: 7, distance: number.read("1.5"), aperture: number.read("8") })
+}
+
+test "each way to write what was metered" {
+  expect read_line(1, each("iso 200", "ISO,200 # metered", " Iso\t200", "iso , 200")) == :iso(200)
+  expect read_line(1, each("power 1/4", "POWER,1/4", "Power , 1/4# key light")) == :power(4)
 }
 
 test "blank lines and comments hold no reading" {
@@ -34,7 +39,7 @@ test "a distance is at least 0, and an f-number is above 0" {
 
 test "any reading can be written and read back" (reading: Reading) {
   source = "{number.text(reading.distance)} f/{number.text(reading.aperture)}"
-  expect read_line(reading.line, source) == reading
+  expect read_line(reading.line, source) == :reading(reading)
 }
 
 test "a damaged line is read or rejected, and never panics" (position: u8, byte: u8) {

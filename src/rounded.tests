@@ -1,7 +1,9 @@
 import ./readings_file
 
 fn fit(lines: [Str]) -> Curve {
-  Curve.fit(lines.filter_map(line => readings_file.read_line(1, line)))
+  var contents = readings_file.Contents {}
+  for line in lines { contents.add_line(1, line) }
+  Curve.fit(contents.readings)
 }
 
 fn aperture_text(lines: [Str], distance: Str) -> Text {
