@@ -6,7 +6,10 @@ part proofs/cubic
 
 import big { Integer }
 import ./wide { product, quotient }
+import ./exposure { Gain }
+import ./fraction { Fraction }
 import ./number { one }
+import ./root { Root }
 
 pub type Length = i128 where 0 <= it < one * one
 
@@ -63,6 +66,19 @@ pub fn Cubic.fall_at(self, offset: Length) -> Length {
 
   proof stays_within_step(self, offset)
   quotient(@scaled_fall_at(offset), @scaled(1))
+}
+
+// The square of the f-number at `offset` and the new settings, if `start` was metered at offset 0.
+pub spec fn Cubic.square_at(self, start: Int, offset: Int, gain: Gain) -> Fraction {
+  root.square_of(start * @scale() - @hermite(offset), @scale(), gain)
+}
+
+pub fn Cubic.exact_at(self, start: Length, offset: Length, gain: Gain) -> Root {
+  require offset <= @step.width
+
+  claim result.square() == @square_at(start, offset, gain)
+
+  Root(@scaled(start).sub(@scaled_fall_at(offset)), @scaled(1), gain)
 }
 
 // Returns the last offset at which the f-number has fallen by no more than `fall`. Unlike Newton's

@@ -2,8 +2,10 @@
 part proofs/curve
 
 import ./cubic { Cubic, Step }
+import ./exposure { Gain }
 import ./number { Number }
 import ./pchip
+import ./root { Root }
 import ./slopes
 
 pub type Distance = Number where it >= 0
@@ -227,6 +229,23 @@ pub fn Curve.aperture_at(self, distance: Number) -> Aperture {
   at = @step_holding(distance)
   near = @readings[at]
   near.aperture - @cubic(at).fall_at(distance - near.distance)
+}
+
+// Returns the f-number at the new settings, with no rounding.
+pub fn Curve.exact_aperture_at(self, distance: Number, gain: Gain) -> Root {
+  claim succeeds == (@nearest().distance <= distance <= @farthest().distance)
+  claim if fails { fails Refusal.out_of_range }
+  claim if succeeds {
+    step = @step_holding(distance)
+    start = @readings[step]
+    result.square() == @cubic(step).square_at(start.aperture, distance - start.distance, gain)
+  }
+
+  if not @nearest().distance <= distance <= @farthest().distance { fail Refusal.out_of_range }
+
+  at = @step_holding(distance)
+  near = @readings[at]
+  @cubic(at).exact_at(near.aperture, distance - near.distance, gain)
 }
 
 fn Curve.step_holding(self, distance: Number) -> Int {

@@ -1,4 +1,4 @@
-// The ISO and the flash's power.
+// The ISO and the flash's power, and how much more light they give than what was metered.
 
 pub type Iso = Int where 1 <= it <= 1_000_000
 
@@ -21,3 +21,11 @@ pub fn read_power(source: Str) -> PowerDivisor? {
   divisor = try source.strip_prefix("1/")
   PowerDivisor.of(try divisor.parse_digits(10))
 }
+
+// An ISO times the N of a power.
+pub type Factor = Int where 1 <= it <= 1_024_000_000
+
+// The new settings give top / bottom times the exposure, so an f-number grows by its square root.
+pub data Gain { top: Factor, bottom: Factor }
+
+pub const as_metered = Gain { top: 1, bottom: 1 }

@@ -5,7 +5,9 @@
 part proofs/rounded
 
 import ./curve { Curve, Refusal }
+import ./exposure { Gain }
 import ./number { Number, one }
+import ./root
 
 // The value of a decimal place, such as 0.001.
 type Place = Number where 1 <= it <= one / 1000
@@ -56,6 +58,30 @@ pub fn aperture_at(fitted: Curve, distance: Number) -> i128 {
   }
 
   round(fitted.aperture_at(distance), last_place(fitted.readings.map(reading => reading.aperture)))
+}
+
+pub type Unprintable = rounds_to_zero | too_large
+
+// Returns the f-number to print at the new settings.
+pub fn aperture_with_gain(fitted: Curve, distance: Number, gain: Gain) -> i128 {
+  claim never panics except ["deep recursion"]
+  claim terminates
+  claim (fails Refusal.out_of_range) == (aperture_at(fitted, distance) fails)
+  claim if succeeds { 0 < result < one * one }
+
+  metered = aperture_at(fitted, distance)
+  if gain.top == gain.bottom { return metered }
+
+  place = last_place(fitted.readings.map(reading => reading.aperture))
+  nearest = fitted.exact_aperture_at(distance, gain).rounded(Int(place))
+  units = nearest.to_i128() else fail Unprintable.too_large
+  if units >= one * one { fail Unprintable.too_large }
+
+  // `metered` was rounded up at the 18th place, which a tiny f-number's gain may not make up for.
+  // More light must never give a lower f-number.
+  if gain.top > gain.bottom { return max(units, metered) }
+  if units == 0 { fail Unprintable.rounds_to_zero }
+  units
 }
 
 pub fn distance_for(fitted: Curve, aperture: Number) -> i128 {

@@ -1,3 +1,4 @@
+import ./exposure { Factor }
 import ./readings_file
 
 fn fit(lines: [Str]) -> Curve {
@@ -54,4 +55,35 @@ test "an f-number just off a flat stretch can be rounded to its end, but not int
 test "at 18 places, a distance is rounded down" {
   expect distance_text(["0 8", "1 5", "1.000000000000001 4.999999999999997"], "6")
     == "0.666666666666666666"
+}
+
+fn gained_text(lines: [Str], distance: Str, top: Factor, bottom: Factor) -> Text {
+  number.text(aperture_with_gain(fit(lines), number.read(distance), Gain { top, bottom }))
+}
+
+test "at new settings, an f-number is rounded once, to the same places" {
+  // The curve has f/7⅔ at 2. Scaling the 7.667 that's printed would give 766.7.
+  expect gained_text(["1 8", "4 7"], "2", 10_000, 1) == "766.667"
+  expect gained_text(["1 8", "4 7"], "1", 1, 2) == "5.657"
+  expect gained_text(["1 8", "4 7", "7 6", "7.000000000000001 5.999999999999999"], "2", 100, 1)
+    == "76.666666666666666667"
+}
+
+test "an f-number that would print as 0, or with 19 digits, is refused" {
+  expect gained_text(["1 2", "2 1"], "2", 1, 4_000_000) == "0.001"
+  expect gained_text(["1 2", "2 1"], "2", 1, 4_000_001) fails Unprintable.rounds_to_zero
+
+  lines: List<Str> = ["0 999999999999999999", "1 500000000000000000", "2 499999999999999999"]
+  expect gained_text(lines, "2", 4, 1) == "999999999999999998"
+  expect gained_text(lines, "1", 4, 1) fails Unprintable.too_large
+  expect gained_text(lines, "0", 1_024_000_000, 1) fails Unprintable.too_large
+
+  // This is 999999999999999999.9996, which only has 19 digits once it's rounded.
+  expect gained_text(lines[1..], "1.0002", 4, 1) fails Unprintable.too_large
+}
+
+test "a little more light doesn't undo the rounding up at the 18th place" {
+  lines: List<Str> = ["1 2e-18", "2 1e-18"]
+  expect gained_text(lines, "1.9", 999_999, 1_000_000) == "0.000000000000000001"
+  expect gained_text(lines, "1.9", each(999_999, 1_000_000), 999_999) == "0.000000000000000002"
 }

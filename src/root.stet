@@ -1,0 +1,84 @@
+// An f-number at other settings than the metered ones.
+//
+// It's usually irrational, so it's held as its square, which is a fraction. Comparisons are then
+// exact, and it's only rounded to be printed.
+import big { Integer }
+import ./exposure { Gain }
+import ./fraction { Fraction }
+import ./number { Number }
+import ./wide
+
+// The square root of top / bottom, in the units of a Number.
+pub type Root { top: Integer, bottom: Integer }
+  claim @top.value() >= 0 and @bottom.value() > 0
+
+pub spec fn Root.square(self) -> Fraction {
+  claim result.top >= 0 and result.bottom > 0
+
+  Fraction { top: @top.value(), bottom: @bottom.value() }
+}
+
+// The square of a metered f-number of `height` / `scale`, at the new settings.
+pub spec fn square_of(height: Int, scale: Int, gain: Gain) -> Fraction {
+  Fraction { top: height * height * gain.top, bottom: scale * scale * gain.bottom }
+}
+
+// This has the sign of √square - value.
+pub spec fn excess(square: Fraction, value: Int) -> Int {
+  if value < 0 { 1 } else { square.top - value * value * square.bottom }
+}
+
+// √square is at least `halves` / 2.
+pub spec fn reaches(square: Fraction, halves: Int) -> Bool {
+  halves <= 0 or halves * halves * square.bottom <= 4 * square.top
+}
+
+// `rounded` is the multiple of `place` that's nearest to √square, or the higher one of two.
+pub spec fn is_nearest(rounded: Int, square: Fraction, place: Int) -> Bool {
+  place > 0
+    and rounded % place == 0
+    and reaches(square, 2 * rounded - place)
+    and not reaches(square, 2 * rounded + place)
+}
+
+// Returns what a metered f-number of `height` / `scale` is at the new settings.
+pub fn Root.new(height: Integer, scale: Integer, gain: Gain) -> Root {
+  proved require scale.value() > 0
+
+  claim result.square() == square_of(height.value(), scale.value(), gain)
+
+  Root { top: height.mul(height).mul_int(gain.top), bottom: scale.mul(scale).mul_int(gain.bottom) }
+}
+
+pub fn Root.of(metered: Number, gain: Gain) -> Root {
+  claim result.square() == square_of(metered, 1, gain)
+
+  Root(Integer.from_i128(metered), Integer.from_int(1), gain)
+}
+
+// Returns -1, 0 or 1, as this is below, at or above `value`.
+pub fn Root.compare(self, value: Number) -> Int {
+  claim result == excess(@square(), value).sign()
+
+  if value < 0 { return 1 }
+
+  wide_value = Integer.from_i128(value)
+  @top.compare(wide_value.mul(wide_value).mul(@bottom))
+}
+
+// Returns how many whole halves of a unit this holds.
+fn Root.halves(self) -> Integer {
+  claim result.value() >= 0
+  claim every halves: Int { reaches(@square(), halves) == (halves <= result.value()) }
+
+  wide.square_root(wide.divide(@top.mul_int(4), @bottom))
+}
+
+// Rounds to the nearest multiple of `place`, and a half upward.
+pub fn Root.rounded(self, place: Int) -> Integer {
+  require 1 <= place <= number.one
+
+  claim result.value() >= 0 and is_nearest(result.value(), @square(), place)
+
+  wide.divide(@halves().add_int(place), Integer.from_int(2 * place)).mul_int(place)
+}
