@@ -8,7 +8,7 @@ import big { Integer }
 import ./wide { product, quotient }
 import ./exposure { Gain }
 import ./fraction { Fraction }
-import ./number { one }
+import ./number { Number, one }
 import ./root { Root }
 
 pub type Length = i128 where 0 <= it < one * one
@@ -81,24 +81,26 @@ pub fn Cubic.exact_at(self, start: Length, offset: Length, gain: Gain) -> Root {
   Root(@scaled(start).sub(@scaled_fall_at(offset)), @scaled(1), gain)
 }
 
-// Returns the last offset at which the f-number has fallen by no more than `fall`. Unlike Newton's
-// method, halving isn't troubled by a level slope, and takes at most 120 rounds.
+// Returns the last offset at which the f-number is at least `aperture`. Unlike Newton's method,
+// halving isn't troubled by a level slope, and takes at most 120 rounds.
 //
 // It can't use `fall_at`, which rounds, and so stays at one value for a long way on a gentle slope.
-pub fn Cubic.offset_for(self, fall: Length) -> Length {
-  require fall < @step.fall
+pub fn Cubic.offset_for(self, start: Length, aperture: Number, gain: Gain) -> Length {
+  proved require root.excess(@square_at(start, 0, gain), aperture) >= 0
+  proved require root.excess(@square_at(start, @step.width, gain), aperture) < 0
 
   claim result < @step.width
-  claim @hermite(result) <= fall * @scale() < @hermite(result + 1)
+  claim root.excess(@square_at(start, result, gain), aperture) >= 0
+  claim root.excess(@square_at(start, result + 1, gain), aperture) < 0
 
-  target = @scaled(fall)
   var low: Length = 0, high = @step.width
   while high - low > 1 {
     invariant 0 <= low < high <= @step.width
-    invariant @hermite(low) <= fall * @scale() < @hermite(high)
+    invariant root.excess(@square_at(start, low, gain), aperture) >= 0
+    invariant root.excess(@square_at(start, high, gain), aperture) < 0
 
     middle = low + (high - low) / 2
-    if @scaled_fall_at(middle).compare(target) <= 0 { low = middle } else { high = middle }
+    if @exact_at(start, middle, gain).compare(aperture) >= 0 { low = middle } else { high = middle }
   }
 
   low

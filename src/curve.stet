@@ -2,7 +2,7 @@
 part proofs/curve
 
 import ./cubic { Cubic, Step }
-import ./exposure { Gain }
+import ./exposure { Gain, as_metered }
 import ./number { Number }
 import ./pchip
 import ./root { Root }
@@ -109,20 +109,37 @@ pub fn Curve.fit(readings: [Reading]) -> Curve {
 
 pub type Refusal = out_of_range | flat_stretch(near: Reading, far: Reading)
 
-pub spec fn Curve.is_beyond_readings(self, aperture: Int) -> Bool {
-  @readings.all(reading => reading.aperture < aperture)
-    or @readings.all(reading => reading.aperture > aperture)
+// This has the sign of the reading's f-number at the new settings, less `aperture`.
+pub spec fn Reading.excess(self, aperture: Int, gain: Gain) -> Int {
+  root.excess(root.square_of(@aperture, 1, gain), aperture)
 }
 
-// The f-number was measured at both of these distances, and at none outside them.
-pub spec fn Curve.is_whole_stretch(self, aperture: Int, near: Reading, far: Reading) -> Bool {
+fn Reading.compare(self, aperture: Number, gain: Gain) -> Int {
+  claim result == @excess(aperture, gain).sign()
+
+  Root.of(@aperture, gain).compare(aperture)
+}
+
+pub spec fn Curve.is_beyond_readings(self, aperture: Int, gain: Gain) -> Bool {
+  @readings.all(reading => reading.excess(aperture, gain) < 0)
+    or @readings.all(reading => reading.excess(aperture, gain) > 0)
+}
+
+// The readings give the f-number at both of these distances, and at none outside them.
+pub spec fn Curve.is_whole_stretch(
+  self,
+  aperture: Int,
+  gain: Gain,
+  near: Reading,
+  far: Reading,
+) -> Bool {
   @readings.has(near)
     and @readings.has(far)
     and near.distance < far.distance
-    and near.aperture == aperture
-    and far.aperture == aperture
+    and near.excess(aperture, gain) == 0
+    and far.excess(aperture, gain) == 0
     and every reading in @readings {
-      if reading.aperture == aperture { near.distance <= reading.distance <= far.distance }
+      if reading.excess(aperture, gain) == 0 { near.distance <= reading.distance <= far.distance }
     }
 }
 
@@ -172,10 +189,10 @@ fn Curve.cubic(self, at: Int) -> Cubic {
   slopes.cubic_across(@step(at), before, after)
 }
 
-// How far a cubic that starts at `near` is above `aperture` at `distance`, with no rounding. It's
-// multiplied by the cubic's scale, so only its sign means much.
-spec fn excess(near: Reading, piece: Cubic, distance: Int, aperture: Int) -> Int {
-  (near.aperture - aperture) * piece.scale() - piece.hermite(distance - near.distance)
+// How far a cubic that starts at `near` is above `aperture` at `distance`, at the new settings and
+// with no rounding. It compares their squares, with no division, so only its sign means much.
+spec fn excess(near: Reading, piece: Cubic, distance: Int, aperture: Int, gain: Gain) -> Int {
+  root.excess(piece.square_at(near.aperture, distance - near.distance, gain), aperture)
 }
 
 spec fn Curve.is_in_step(self, at: Int, distance: Int) -> Bool {
@@ -183,18 +200,18 @@ spec fn Curve.is_in_step(self, at: Int, distance: Int) -> Bool {
 }
 
 // These compare the exact curve with an f-number, at a distance in the measured range.
-pub spec fn Curve.is_above(self, distance: Int, aperture: Int) -> Bool {
+pub spec fn Curve.is_above(self, distance: Int, aperture: Int, gain: Gain) -> Bool {
   every at in 0..@readings.size - 1 {
     if @is_in_step(at, distance) and @cubic(at) returns piece {
-      excess(@readings[at], piece, distance, aperture) > 0
+      excess(@readings[at], piece, distance, aperture, gain) > 0
     }
   }
 }
 
-pub spec fn Curve.is_below(self, distance: Int, aperture: Int) -> Bool {
+pub spec fn Curve.is_below(self, distance: Int, aperture: Int, gain: Gain) -> Bool {
   every at in 0..@readings.size - 1 {
     if @is_in_step(at, distance) and @cubic(at) returns piece {
-      excess(@readings[at], piece, distance, aperture) < 0
+      excess(@readings[at], piece, distance, aperture, gain) < 0
     }
   }
 }
@@ -258,41 +275,44 @@ fn Curve.step_holding(self, distance: Number) -> Int {
 }
 
 // As far as this reading shows, `distance` could be the one distance that suits `aperture`.
-spec fn is_on_right_side(reading: Reading, aperture: Int, distance: Int) -> Bool {
-  (if reading.aperture == aperture { distance == reading.distance })
-    and (if reading.aperture > aperture { distance >= reading.distance })
-    and (if reading.aperture < aperture { distance < reading.distance })
+spec fn is_on_right_side(reading: Reading, aperture: Int, gain: Gain, distance: Int) -> Bool {
+  (if reading.excess(aperture, gain) == 0 { distance == reading.distance })
+    and (if reading.excess(aperture, gain) > 0 { distance >= reading.distance })
+    and (if reading.excess(aperture, gain) < 0 { distance < reading.distance })
 }
 
-pub fn Curve.distance_for(self, aperture: Number) -> Distance {
-  claim (fails Refusal.out_of_range) == @is_beyond_readings(aperture)
-  claim if fails Refusal.flat_stretch(near, far) { @is_whole_stretch(aperture, near, far) }
+// `aperture` is an f-number at the new settings.
+pub fn Curve.distance_for(self, aperture: Number, gain: Gain = as_metered) -> Distance {
+  claim (fails Refusal.out_of_range) == @is_beyond_readings(aperture, gain)
+  claim if fails Refusal.flat_stretch(near, far) { @is_whole_stretch(aperture, gain, near, far) }
 
   // An answer is never one of two distances at which this f-number was measured.
   claim if succeeds {
-    every reading in @readings { is_on_right_side(reading, aperture, result) }
+    every reading in @readings { is_on_right_side(reading, aperture, gain, result) }
   }
 
   // Between two readings, the exact curve has the f-number at the answer, or passes it before the
   // next unit of distance.
   claim if succeeds {
     every at in 0..@readings.size - 1 {
-      if @readings[at].aperture > aperture > @readings[at + 1].aperture {
-        excess(@readings[at], @cubic(at), result, aperture) >= 0
-          and excess(@readings[at], @cubic(at), result + 1, aperture) < 0
+      if @readings[at].excess(aperture, gain) > 0 > @readings[at + 1].excess(aperture, gain) {
+        excess(@readings[at], @cubic(at), result, aperture, gain) >= 0
+          and excess(@readings[at], @cubic(at), result + 1, aperture, gain) < 0
       }
     }
   }
 
-  if not @farthest().aperture <= aperture <= @nearest().aperture { fail Refusal.out_of_range }
+  if @nearest().compare(aperture, gain) < 0 or @farthest().compare(aperture, gain) > 0 {
+    fail Refusal.out_of_range
+  }
 
   // The readings from `start` up to `end` have just this f-number.
-  start = @readings.partition_point(reading => reading.aperture > aperture)
-  end = @readings.partition_point(reading => reading.aperture >= aperture)
+  start = @readings.partition_point(reading => reading.compare(aperture, gain) > 0)
+  end = @readings.partition_point(reading => reading.compare(aperture, gain) >= 0)
   match end - start {
     0 => {
       near = @readings[start - 1]
-      near.distance + @cubic(start - 1).offset_for(near.aperture - aperture)
+      near.distance + @cubic(start - 1).offset_for(near.aperture, aperture, gain)
     }
     1 => @readings[start].distance
     else => fail Refusal.flat_stretch(@readings[start], @readings[end - 1])

@@ -141,6 +141,40 @@ test "an f-number outside the readings is refused, however close" {
   expect fit([(1, 8), (4, 8)]).distance_for(each(8 * one + 1, 8 * one - 1)) fails :out_of_range
 }
 
+test "at new settings, a distance is found for the f-number at those settings" {
+  curve = fit([(1, 16), (3, 8)])
+  expect curve.distance_for(24 * one, Gain { top: 4, bottom: 1 }) == 2 * one
+  expect curve.distance_for(4 * one, Gain { top: 1, bottom: 9 }) == 2 * one
+
+  // This is 5 - 16 / (4√2), rounded down.
+  expect curve.distance_for(16 * one, Gain { top: 2, bottom: 1 })
+    == number.read("2.171572875253809902")
+}
+
+test "at new settings, the range is judged exactly" {
+  // 16√2 is 22.627416997969520780…, and 8√2 is 11.313708498984760390…
+  curve = fit([(1, 16), (3, 8)])
+  double = Gain { top: 2, bottom: 1 }
+  highest = number.read("22.627416997969520780")
+  lowest = number.read("11.313708498984760391")
+  expect curve.distance_for(highest, double) == one
+  expect curve.distance_for(lowest, double) == 3 * one - 1
+  expect curve.distance_for(each(highest + 1, lowest - 1, 0, -16 * one), double) fails :out_of_range
+}
+
+test "at new settings, a flat stretch is judged exactly" {
+  curve = fit([(1, 16), (2, 8), (4, 8), (5, 2)])
+  expect curve.distance_for(12 * one, Gain { top: 9, bottom: 4 }) fails :flat_stretch(
+    Reading { line: 2, .. },
+    Reading { line: 3, .. },
+  )
+
+  // No decimal is 8 / 3, so the nearest ones are on either side of the stretch.
+  ninth = Gain { top: 1, bottom: 9 }
+  expect curve.distance_for(number.read("2.666666666666666667"), ninth) < 2 * one
+  expect curve.distance_for(number.read("2.666666666666666666"), ninth) > 4 * one
+}
+
 // The proofs cover calls that return, so this looks for one that panics, with numbers of any size.
 test "any readings that agree can be asked about" (points: List<Reading>) {
   distances = points.map(point => point.distance).sorted()

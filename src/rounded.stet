@@ -5,7 +5,7 @@
 part proofs/rounded
 
 import ./curve { Curve, Refusal }
-import ./exposure { Gain }
+import ./exposure { Gain, as_metered }
 import ./number { Number, one }
 import ./root
 
@@ -84,24 +84,35 @@ pub fn aperture_with_gain(fitted: Curve, distance: Number, gain: Gain) -> i128 {
   units
 }
 
-pub fn distance_for(fitted: Curve, aperture: Number) -> i128 {
+pub fn distance_for(fitted: Curve, aperture: Number, gain: Gain = as_metered) -> i128 {
   claim never panics except ["deep recursion"]
   claim terminates
-  claim succeeds == (fitted.distance_for(aperture) succeeds)
-  claim (fails Refusal.out_of_range) == fitted.is_beyond_readings(aperture)
-  claim if fails Refusal.flat_stretch(near, far) { fitted.is_whole_stretch(aperture, near, far) }
+  claim succeeds == (fitted.distance_for(aperture, gain) succeeds)
+  claim (fails Refusal.out_of_range) == fitted.is_beyond_readings(aperture, gain)
+  claim if fails Refusal.flat_stretch(near, far) {
+    fitted.is_whole_stretch(aperture, gain, near, far)
+  }
 
   spec place = printed_place(fitted.readings.map(reading => reading.distance))
-  claim if succeeds { is_rounded(result, fitted.distance_for(aperture), place) }
-  claim if succeeds { (result - fitted.distance_for(aperture)).abs() <= one / 2000 }
+  claim if succeeds {
+    is_rounded(result, fitted.distance_for(aperture, gain), place)
+  }
+
+  claim if succeeds {
+    (result - fitted.distance_for(aperture, gain)).abs() <= one / 2000
+  }
+
   claim if succeeds {
     every reading in fitted.readings {
-      (if reading.aperture >= aperture { result >= reading.distance })
-        and (if reading.aperture <= aperture { result <= reading.distance })
+      (if reading.excess(aperture, gain) >= 0 { result >= reading.distance })
+        and (if reading.excess(aperture, gain) <= 0 { result <= reading.distance })
     }
   }
 
-  round(fitted.distance_for(aperture), last_place(fitted.readings.map(reading => reading.distance)))
+  round(
+    fitted.distance_for(aperture, gain),
+    last_place(fitted.readings.map(reading => reading.distance)),
+  )
 }
 
 // Returns the last place to print, which is the 18th at the finest.

@@ -14,22 +14,31 @@ pub proof fn never_rises(curve: Curve, near: Number, far: Number) {
 }
 
 // An f-number that's answered suits no other distance.
-pub proof fn crosses_once(curve: Curve, aperture: Number, distance: Number) {
-  require curve.distance_for(aperture) succeeds
+pub proof fn crosses_once(curve: Curve, aperture: Number, gain: Gain, distance: Number) {
+  require curve.distance_for(aperture, gain) succeeds
 
-  claim if distance < curve.distance_for(aperture) { curve.is_above(distance, aperture) }
-  claim if distance > curve.distance_for(aperture) { curve.is_below(distance, aperture) }
+  claim if distance < curve.distance_for(aperture, gain) {
+    curve.is_above(distance, aperture, gain)
+  }
 
-  answer = curve.distance_for(aperture)
+  claim if distance > curve.distance_for(aperture, gain) {
+    curve.is_below(distance, aperture, gain)
+  }
+
+  answer = curve.distance_for(aperture, gain)
   prove every at in 0..curve.readings.size - 1 {
     if curve.is_in_step(at, distance) and curve.cubic(at) returns piece {
-      (if distance < answer { excess(curve.readings[at], piece, distance, aperture) > 0 })
-        and (if distance > answer { excess(curve.readings[at], piece, distance, aperture) < 0 })
+      (if distance < answer {
+        excess(curve.readings[at], piece, distance, aperture, gain) > 0
+      })
+        and (if distance > answer {
+          excess(curve.readings[at], piece, distance, aperture, gain) < 0
+        })
     }
   } by {
     if curve.is_in_step(at, distance) and curve.cubic(at) returns piece {
       near = curve.readings[at]
-      crosses_once_in_step(near, curve.readings[at + 1], piece, aperture, answer, distance)
+      crosses_once_in_step(near, curve.readings[at + 1], piece, aperture, gain, answer, distance)
     }
   }
 }
@@ -39,6 +48,7 @@ proof fn crosses_once_in_step(
   far: Reading,
   piece: Cubic,
   aperture: Int,
+  gain: Gain,
   answer: Int,
   distance: Int,
 ) {
@@ -47,16 +57,18 @@ proof fn crosses_once_in_step(
   require near.distance <= distance <= far.distance
 
   // These are what `distance_for` claims of its answer.
-  require is_on_right_side(near, aperture, answer), is_on_right_side(far, aperture, answer)
-  require if near.aperture > aperture > far.aperture {
-    excess(near, piece, answer, aperture) >= 0 and excess(near, piece, answer + 1, aperture) < 0
+  require is_on_right_side(near, aperture, gain, answer),
+    is_on_right_side(far, aperture, gain, answer)
+  require if near.excess(aperture, gain) > 0 > far.excess(aperture, gain) {
+    excess(near, piece, answer, aperture, gain) >= 0
+      and excess(near, piece, answer + 1, aperture, gain) < 0
   }
 
-  claim if distance < answer { excess(near, piece, distance, aperture) > 0 }
-  claim if distance > answer { excess(near, piece, distance, aperture) < 0 }
+  claim if distance < answer { excess(near, piece, distance, aperture, gain) > 0 }
+  claim if distance > answer { excess(near, piece, distance, aperture, gain) < 0 }
 
   offset = distance - near.distance
-  if not near.aperture > aperture > far.aperture {
+  if not near.excess(aperture, gain) > 0 > far.excess(aperture, gain) {
     cubic.is_between_ends(piece, offset, near.aperture - aperture)
   } else if distance < answer {
     cubic.never_turns_back(piece, offset, answer - near.distance)

@@ -31,13 +31,18 @@ pub proof fn never_rises(fitted: Curve, near: Number, far: Number) {
 }
 
 // The curve has the f-number within half of the last printed place, and nowhere else.
-pub proof fn distance_is_within_half_a_place(fitted: Curve, aperture: Number, distance: Number) {
-  require distance_for(fitted, aperture) succeeds
+pub proof fn distance_is_within_half_a_place(
+  fitted: Curve,
+  aperture: Number,
+  gain: Gain,
+  distance: Number,
+) {
+  require distance_for(fitted, aperture, gain) succeeds
 
-  spec printed = distance_for(fitted, aperture)
+  spec printed = distance_for(fitted, aperture, gain)
   spec place = printed_place(fitted.readings.map(reading => reading.distance))
-  claim if 2 * (printed - distance) > place { fitted.is_above(distance, aperture) }
-  claim if 2 * (distance - printed) >= place { fitted.is_below(distance, aperture) }
+  claim if 2 * (printed - distance) > place { fitted.is_above(distance, aperture, gain) }
+  claim if 2 * (distance - printed) >= place { fitted.is_below(distance, aperture, gain) }
 
-  curve.crosses_once(fitted, aperture, distance)
+  curve.crosses_once(fitted, aperture, gain, distance)
 }
