@@ -1,25 +1,30 @@
-// flashmeter FILE aperture DISTANCE
-// flashmeter FILE distance F-NUMBER
+// flashmeter FILE aperture DISTANCE [--iso ISO] [--power POWER]
+// flashmeter FILE distance F-NUMBER [--iso ISO] [--power POWER]
 import cli
 import io
 import system
-import ./curve { Curve }
+import ./curve { Curve, Refusal }
+import ./exposure { Gain, Settings }
 import ./messages
 import ./number
 import ./readings_file { BadLine }
-import ./rounded
+import ./rounded { Unprintable }
 
 // Converts between distance and aperture, along a curve through flash meter readings.
 data Options {
   file: cli.FileOrDash,  // the readings, with a distance and an f-number on each line
   question: Question,
+  iso: Text?,    // the ISO to shoot at, if it isn't the one that was metered
+  power: Text?,  // the flash's power to shoot at, such as 1 or 1/8
 }
 
 type Question =
   | aperture(distance: Text)  // print the f-number that suits a distance
   | distance(f_number: Text)  // print the distance that suits an f-number, such as 5.6 or f/5.6
 
-Options is cli.Cli { file as "FILE", question as "COMMAND" }
+Options is cli.Cli {
+  file as "FILE", question as "COMMAND", iso as "--iso ISO", power as "--power POWER"
+}
 
 table Trouble | exit_code: u8 {
   refused     | 1
@@ -32,9 +37,26 @@ type Failure { trouble: Trouble, message: Text }
 
 fn failure(trouble: Trouble, message: Str) -> Failure { Failure { trouble, message } }
 
-fn load_curve(file: cli.FileOrDash) -> Curve {
+fn wanted_settings(options: Options) -> Settings {
+  var wanted = Settings {}
+  if options.iso is some(source) {
+    iso = exposure.read_iso(source) else fail failure(:usage, messages.bad_setting(:iso))
+    wanted.iso = iso
+  }
+
+  if options.power is some(source) {
+    divisor = exposure.read_power(source) else fail failure(:usage, messages.bad_setting(:power))
+    wanted.power_divisor = divisor
+  }
+
+  wanted
+}
+
+// Returns the metered curve, and the gain of the settings on the command line.
+fn load(options: Options) -> (Curve, Gain) {
+  wanted = wanted_settings(options)
   var contents = readings_file.Contents {}, line = 0
-  io.reader_or_stdin(file.path()).each_line(piece => {
+  io.reader_or_stdin(options.file.path()).each_line(piece => {
     for source in readings_file.lines_in(piece) {
       line += 1
       contents.add_line(line, source)
@@ -46,16 +68,24 @@ fn load_curve(file: cli.FileOrDash) -> Curve {
     }
   }
 
-  Curve.fit(contents.readings) catch e { fail failure(:rejected, messages.rejection(e)) }
+  fitted = Curve.fit(contents.readings) catch e { fail failure(:rejected, messages.rejection(e)) }
+  gain = exposure.gain(contents.metered, wanted) catch e {
+    fail failure(:refused, messages.unmetered(e))
+  }
+
+  (fitted, gain)
 }
 
 fn answer(options: Options) -> Text {
   match options.question {
     :aperture(source) => {
       distance = number.read(source) catch e { fail failure(:usage, "the distance {e.message}") }
-      fitted = load_curve(options.file)
-      aperture = rounded.aperture_at(fitted, distance) catch _ {
-        fail failure(:refused, messages.distance_refusal(fitted, distance))
+      (fitted, gain) = load(options)
+      aperture = rounded.aperture_with_gain(fitted, distance, gain) catch e {
+        match e {
+          Refusal(_) => fail failure(:refused, messages.distance_refusal(fitted, distance))
+          Unprintable(reason) => fail failure(:refused, messages.unprintable(reason))
+        }
       }
 
       messages.f_number(aperture)
@@ -65,9 +95,9 @@ fn answer(options: Options) -> Text {
         fail failure(:usage, "the f-number {e.message}")
       }
 
-      fitted = load_curve(options.file)
-      distance = rounded.distance_for(fitted, aperture) catch e {
-        fail failure(:refused, messages.aperture_refusal(fitted, aperture, e))
+      (fitted, gain) = load(options)
+      distance = rounded.distance_for(fitted, aperture, gain) catch e {
+        fail failure(:refused, messages.aperture_refusal(fitted, aperture, gain, e))
       }
 
       number.text(distance)

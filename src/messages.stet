@@ -1,8 +1,9 @@
 // The words for each rejection and refusal.
 import ./curve { Curve, Reading, Refusal, Rejection }
-import ./exposure { Setting }
+import ./exposure { Gain, Setting, Unmetered }
 import ./number { Number }
 import ./readings_file { BadLine }
+import ./rounded { Unprintable }
 
 pub fn f_number(aperture: i128) -> Text { "f/{number.text(aperture)}" }
 
@@ -36,15 +37,27 @@ fn reading_text(reading: Reading) -> Text {
   "{f_number(reading.aperture)} at {number.text(reading.distance)} (line {reading.line})"
 }
 
+pub fn unmetered(missing: Unmetered) -> Text {
+  missing.settings
+    .map(setting => "--{setting.name} needs the readings to have a line such as: {setting.example}")
+    .join("; ")
+}
+
+pub table unprintable(reason: Unprintable) -> Str {
+  :rounds_to_zero => "at these settings, the f-number would print as 0"
+  :too_large      => "at these settings, the f-number has more than 18 digits before the point"
+}
+
 pub fn distance_refusal(fitted: Curve, distance: Number) -> Text {
   range = "{number.text(fitted.nearest().distance)} to {number.text(fitted.farthest().distance)}"
   "distance {number.text(distance)} is outside the measured range, {range}"
 }
 
-pub fn aperture_refusal(fitted: Curve, aperture: Number, reason: Refusal) -> Text {
+pub fn aperture_refusal(fitted: Curve, aperture: Number, gain: Gain, reason: Refusal) -> Text {
   match reason {
     :out_of_range => {
-      range = "{f_number(fitted.farthest().aperture)} to {f_number(fitted.nearest().aperture)}"
+      ends = rounded.aperture_range(fitted, aperture, gain)
+      range = "f/{number.wide_text(ends.low)} to f/{number.wide_text(ends.high)}"
       "{f_number(aperture)} is outside the measured range, {range}"
     }
     :flat_stretch(near, far) => {

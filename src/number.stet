@@ -2,6 +2,7 @@
 //
 // Floats would round 8.00000000000000001 to 8, and so move a question inside the measured range or
 // onto a flat stretch. Here a number is held just as it was written, or is rejected.
+import big { Integer }
 import decimal
 
 pub const max_places = 18
@@ -63,3 +64,12 @@ pub fn read(source: Str) -> Number {
 
 // Writes the number in full, without trailing zeros.
 pub fn text(value: i128) -> Text { decimal.text(value, max_places).without_trailing_zeros() }
+
+// Does the same for a count of units that may be too large for an i128.
+pub fn wide_text(value: Integer) -> Text {
+  require not value.negative
+
+  digits = value.decimal().pad_start(max_places + 1, '0')
+  point = digits.size - max_places
+  "{digits[..point]}.{digits[point..]}".without_trailing_zeros()
+}

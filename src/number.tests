@@ -24,6 +24,10 @@ expect text(0) == "0"
 
 test "a number reads back as it was written" (value: Number) { expect read(text(value)) == value }
 
+test "a wide number is written as any other is" (value: Number) {
+  expect wide_text(Integer.from_i128(value.abs())) == text(value.abs())
+}
+
 type Digits = Int where 0 <= it < 1_000_000_000_000_000_000
 
 // The proof starts from the library's significant digits, so this covers finding them.

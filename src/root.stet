@@ -82,3 +82,22 @@ pub fn Root.rounded(self, place: Int) -> Integer {
 
   wide.divide(@halves().add_int(place), Integer.from_int(2 * place)).mul_int(place)
 }
+
+pub fn Root.rounded_down(self, place: Int) -> Integer {
+  require 1 <= place <= number.one
+
+  claim result.value() >= 0 and result.value() % place == 0
+  claim excess(@square(), result.value()) >= 0 > excess(@square(), result.value() + place)
+
+  wide.divide(@halves(), Integer.from_int(2 * place)).mul_int(place)
+}
+
+pub fn Root.rounded_up(self, place: Int) -> Integer {
+  require 1 <= place <= number.one
+
+  claim result.value() >= 0 and result.value() % place == 0
+  claim excess(@square(), result.value() - place) > 0 >= excess(@square(), result.value())
+
+  down = @rounded_down(place)
+  if down.mul(down).mul(@bottom).compare(@top) == 0 { down } else { down.add_int(place) }
+}

@@ -22,3 +22,11 @@ test "it's rounded to the nearest, and a half upward" {
   expect root_of("2.001", 1, 4).rounded(thousandth) == units("1.001")
   expect root_of("2.000999999999999999", 1, 4).rounded(thousandth) == units("1")
 }
+
+test "it's rounded down or up only if it has to be" {
+  expect root_of("1", 2, 1).rounded_down(thousandth) == units("1.414")
+  expect root_of("1", 2, 1).rounded_up(thousandth) == units("1.415")
+  expect root_of("2.002", 1, 4).rounded_down(thousandth) == units("1.001")
+  expect root_of("2.002", 1, 4).rounded_up(thousandth) == units("1.001")
+  expect root_of("2.002000000000000001", 1, 4).rounded_up(thousandth) == units("1.002")
+}

@@ -4,10 +4,11 @@
 // range. So an answer gets three more places than the most precise reading of its kind.
 part proofs/rounded
 
+import big { Integer }
 import ./curve { Curve, Refusal }
 import ./exposure { Gain, as_metered }
 import ./number { Number, one }
-import ./root
+import ./root { Root }
 
 // The value of a decimal place, such as 0.001.
 type Place = Number where 1 <= it <= one / 1000
@@ -72,8 +73,7 @@ pub fn aperture_with_gain(fitted: Curve, distance: Number, gain: Gain) -> i128 {
   metered = aperture_at(fitted, distance)
   if gain.top == gain.bottom { return metered }
 
-  place = last_place(fitted.readings.map(reading => reading.aperture))
-  nearest = fitted.exact_aperture_at(distance, gain).rounded(Int(place))
+  nearest = fitted.exact_aperture_at(distance, gain).rounded(aperture_place(fitted))
   units = nearest.to_i128() else fail Unprintable.too_large
   if units >= one * one { fail Unprintable.too_large }
 
@@ -113,6 +113,35 @@ pub fn distance_for(fitted: Curve, aperture: Number, gain: Gain = as_metered) ->
     fitted.distance_for(aperture, gain),
     last_place(fitted.readings.map(reading => reading.distance)),
   )
+}
+
+// At new settings, an end can be too large for an i128.
+pub data Range { low: Integer, high: Integer }
+
+// Returns the range of f-numbers to show when `asked` is refused for being outside it.
+pub fn aperture_range(fitted: Curve, asked: Number, gain: Gain) -> Range {
+  claim 0 <= result.low.value() <= result.high.value()
+  claim if fitted.is_beyond_readings(asked, gain) {
+    not result.low.value() <= asked <= result.high.value()
+  }
+
+  lowest = Root.of(fitted.farthest().aperture, gain)
+  highest = Root.of(fitted.nearest().aperture, gain)
+  for place in [aperture_place(fitted), 1] {
+    range = Range { low: lowest.rounded_up(place), high: highest.rounded_down(place) }
+    if range.low.compare(range.high) <= 0 { return range }
+  }
+
+  // The whole range lies between two units, as when the curve is level.
+  end = if lowest.compare(asked) > 0 { lowest.rounded_up(1) } else { highest.rounded_down(1) }
+  Range { low: end, high: end }
+}
+
+fn aperture_place(fitted: Curve) -> Int {
+  claim result == printed_place(fitted.readings.map(reading => reading.aperture))
+  claim 1 <= result <= one / 1000
+
+  Int(last_place(fitted.readings.map(reading => reading.aperture)))
 }
 
 // Returns the last place to print, which is the 18th at the finest.

@@ -1,0 +1,117 @@
+// These tests run the real main, with camera settings.
+import server/scenarios { CommandResult, run_command }
+import ./main
+
+const studio = "iso 100\npower 1/4\n1 22\n1.5 16\n2 11\n3 8\n3.5 8\n5 5.6\n"
+const iso_only = "1 8\n2 6\nISO,200 # metered\n3 6\n4 4\n"
+
+fn with_tool(scene: fn()) {
+  scenarios.run(
+    main.main,
+    autostart: false,
+    files: [("studio", studio), ("iso_only", iso_only)],
+    scene,
+  )
+}
+
+fn answered(text: Str) -> CommandResult { CommandResult { stdout: "{text}\n" } }
+
+fn stopped(exit_code: u8, message: Str) -> CommandResult {
+  CommandResult { exit_code, stderr: "flashmeter: {message}\n" }
+}
+
+fn outside(aperture: Str, range: Str) -> CommandResult {
+  stopped(1, "f/{aperture} is outside the measured range, {range}")
+}
+
+test "both questions are answered at the new settings" with scenarios {
+  with_tool(() => {
+    expect run_command("studio aperture 2.5 --iso 400 --power 1/8") == answered("f/12.5672")
+    expect run_command("studio aperture 1 --power 1") == answered("f/44")
+    expect run_command("iso_only aperture 1 --iso 50") == answered("f/4")
+    expect run_command("studio distance f/11 --power 1/8") == answered("1.5398")
+    expect run_command("studio distance 44 --iso 400") == answered("1")
+  })
+}
+
+test "a flat stretch is refused at its new f-number" with scenarios {
+  with_tool(() => {
+    expect run_command("studio distance 16 --iso 400")
+      == stopped(1, "f/16 has no single distance: the curve is flat from 3 to 3.5")
+    expect run_command("studio distance 8 --iso 25").exit_code == 0
+  })
+}
+
+test "the range that's shown is at the new settings, and leaves out what was asked" with scenarios {
+  with_tool(() => {
+    // The range is 7.91959… to 31.11269…
+    for aperture in ["31.1127", "7.91959", "0", "-22"] {
+      expect run_command("studio distance {aperture} --iso 200")
+        == outside(aperture, "f/7.9196 to f/31.1126")
+    }
+
+    expect run_command("- distance 1 --iso 1000000", input: "iso 1\n1 9e17\n2 2e17")
+      == outside("1", "f/200000000000000000000 to f/900000000000000000000")
+  })
+}
+
+test "a range that's too narrow for an answer's places gets more" with scenarios {
+  with_tool(() => {
+    expect run_command("- distance 1 --iso 1", input: "iso 1000000\npower 1\n1 2\n2 1")
+      == outside("1", "f/0.001 to f/0.002")
+    expect run_command("- distance 1 --iso 1 --power 1/16", input: "iso 1000000\npower 1\n1 2\n2 1")
+      == outside("1", "f/0.00025 to f/0.0005")
+
+    // A level curve is at √2, between these two.
+    (below, above) = ("1.414213562373095048", "1.414213562373095049")
+    level = "iso 1\n1 1\n2 1"
+    expect run_command("- distance {below} --iso 2", input: level)
+      == outside(below, "f/{above} to f/{above}")
+    expect run_command("- distance {above} --iso 2", input: level)
+      == outside(above, "f/{below} to f/{below}")
+  })
+}
+
+test "an f-number that can't be printed is refused" with scenarios {
+  with_tool(() => {
+    expect run_command("- aperture 2 --iso 1 --power 1/16", input: "iso 1000000\npower 1\n1 2\n2 1")
+      == stopped(1, "at these settings, the f-number would print as 0")
+    expect run_command("- aperture 1 --iso 4", input: "iso 1\n1 5e17\n2 1")
+      == stopped(1, "at these settings, the f-number has more than 18 digits before the point")
+  })
+}
+
+test "a setting that wasn't metered is refused, and named" with scenarios {
+  iso = "--iso needs the readings to have a line such as: iso 100"
+  power = "--power needs the readings to have a line such as: power 1/4"
+  with_tool(() => {
+    expect run_command("iso_only aperture 2.5 --power 1/2") == stopped(1, power)
+    expect run_command("iso_only distance 99 --iso 400 --power 1") == stopped(1, power)
+    expect run_command("- aperture 1 --iso 100", input: "power 1\n1 8\n2 4") == stopped(1, iso)
+    expect run_command("- aperture 1 --iso 100 --power 1", input: "1 8\n2 4")
+      == stopped(1, "{iso}; {power}")
+    expect run_command("- aperture 1 --iso 100", input: "1 8\n2 9").exit_code == 3
+  })
+}
+
+test "a bad setting is a mistake on the command line, whatever the file holds" with scenarios {
+  with_tool(() => {
+    for iso in ["0", "-100", "1000001", "100.5", "auto"] {
+      expect run_command("- aperture 2 --iso {iso}", input: "x")
+        == stopped(2, "the ISO must be a whole number from 1 to 1000000")
+    }
+
+    for power in ["0", "0.5", "2", "1/0", "1/1025"] {
+      expect run_command("iso_only distance 7 --power {power}")
+        == stopped(2, "the power must be 1, or 1/N with a whole N from 1 to 1024")
+    }
+
+    expect run_command("studio aperture 2 --iso").exit_code == 2
+  })
+}
+
+test "if an option is given twice, the last one counts" with scenarios {
+  with_tool(() => {
+    expect run_command("studio aperture 1 --iso 25 --iso 400") == answered("f/44")
+  })
+}
