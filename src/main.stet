@@ -1,12 +1,13 @@
-// flashmeter FILE aperture DISTANCE [--iso ISO] [--power POWER]
+// flashmeter FILE aperture DISTANCE [--iso ISO] [--power POWER] [--stops full|third]
 // flashmeter FILE distance F-NUMBER [--iso ISO] [--power POWER]
 import cli
 import io
 import system
 import ./curve { Curve, Refusal }
 import ./exposure { Gain, Settings }
+import ./marks { Stops }
 import ./messages
-import ./number
+import ./number { Number }
 import ./readings_file { BadLine }
 import ./rounded { Unprintable }
 
@@ -14,8 +15,9 @@ import ./rounded { Unprintable }
 data Options {
   file: cli.FileOrDash,  // the readings, with a distance and an f-number on each line
   question: Question,
-  iso: Text?,    // the ISO to shoot at, if it isn't the one that was metered
-  power: Text?,  // the flash's power to shoot at, such as 1 or 1/8
+  iso: Text?,     // the ISO to shoot at, if it isn't the one that was metered
+  power: Text?,   // the flash's power to shoot at, such as 1 or 1/8
+  stops: Stops?,  // give a lens's nearest mark, in place of the f-number
 }
 
 type Question =
@@ -23,7 +25,11 @@ type Question =
   | distance(f_number: Text)  // print the distance that suits an f-number, such as 5.6 or f/5.6
 
 Options is cli.Cli {
-  file as "FILE", question as "COMMAND", iso as "--iso ISO", power as "--power POWER"
+  file as "FILE",
+  question as "COMMAND",
+  iso as "--iso ISO",
+  power as "--power POWER",
+  stops as "--stops"
 }
 
 table Trouble | exit_code: u8 {
@@ -76,21 +82,40 @@ fn load(options: Options) -> (Curve, Gain) {
   (fitted, gain)
 }
 
+fn aperture_text(fitted: Curve, gain: Gain, distance: Number) -> Text {
+  aperture = rounded.aperture_with_gain(fitted, distance, gain) catch e {
+    match e {
+      Refusal(_) => fail failure(:refused, messages.distance_refusal(fitted, distance))
+      Unprintable(reason) => fail failure(:refused, messages.unprintable(reason))
+    }
+  }
+
+  messages.f_number(aperture)
+}
+
+fn mark_text(fitted: Curve, gain: Gain, stops: Stops, distance: Number) -> Text {
+  aperture = fitted.exact_aperture_at(distance, gain) catch _ {
+    fail failure(:refused, messages.distance_refusal(fitted, distance))
+  }
+
+  :mark(mark) = marks.position_of(aperture, stops)
+    else fail failure(:refused, messages.no_mark(fitted, aperture))
+  messages.mark(mark)
+}
+
 fn answer(options: Options) -> Text {
   match options.question {
     :aperture(source) => {
       distance = number.read(source) catch e { fail failure(:usage, "the distance {e.message}") }
       (fitted, gain) = load(options)
-      aperture = rounded.aperture_with_gain(fitted, distance, gain) catch e {
-        match e {
-          Refusal(_) => fail failure(:refused, messages.distance_refusal(fitted, distance))
-          Unprintable(reason) => fail failure(:refused, messages.unprintable(reason))
-        }
+      match options.stops {
+        none => aperture_text(fitted, gain, distance)
+        some(stops) => mark_text(fitted, gain, stops, distance)
       }
-
-      messages.f_number(aperture)
     }
     :distance(source) => {
+      if options.stops is not none { fail failure(:usage, "--stops can't be used with distance") }
+
       aperture = readings_file.read_aperture(source) catch e {
         fail failure(:usage, "the f-number {e.message}")
       }

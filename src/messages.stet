@@ -1,11 +1,15 @@
 // The words for each rejection and refusal.
 import ./curve { Curve, Reading, Refusal, Rejection }
 import ./exposure { Gain, Setting, Unmetered }
+import ./marks { Mark }
 import ./number { Number }
 import ./readings_file { BadLine }
+import ./root { Root }
 import ./rounded { Unprintable }
 
 pub fn f_number(aperture: i128) -> Text { "f/{number.text(aperture)}" }
+
+pub fn mark(tenths: Mark) -> Text { f_number(marks.aperture_of(tenths)) }
 
 pub fn bad_setting(setting: Setting) -> Text { "{setting.title} must be {setting.form}" }
 
@@ -46,6 +50,18 @@ pub fn unmetered(missing: Unmetered) -> Text {
 pub table unprintable(reason: Unprintable) -> Str {
   :rounds_to_zero => "at these settings, the f-number would print as 0"
   :too_large      => "at these settings, the f-number has more than 18 digits before the point"
+}
+
+// The f-number is rounded away from the marks, so that it never seems to be among them.
+pub fn no_mark(fitted: Curve, aperture: Root) -> Text {
+  place = rounded.aperture_place(fitted)
+  shown = if aperture.compare(number.one) < 0 {
+    aperture.rounded_down(place)
+  } else {
+    aperture.rounded_up(place)
+  }
+
+  "f/{number.wide_text(shown)} has no mark: it's outside f/1 to f/64"
 }
 
 pub fn distance_refusal(fitted: Curve, distance: Number) -> Text {

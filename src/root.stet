@@ -66,6 +66,16 @@ pub fn Root.compare(self, value: Number) -> Int {
   @top.compare(wide_value.mul(wide_value).mul(@bottom))
 }
 
+// Returns the square, rounded down, with the f-number counted in `unit`s.
+pub fn Root.square_in(self, unit: Int) -> i128 {
+  require unit >= 1
+  proved require @square().top / (unit * unit * @square().bottom) <= i128.max_value()
+
+  claim result == @square().top / (unit * unit * @square().bottom)
+
+  wide.quotient(@top, @bottom.mul_int(unit).mul_int(unit))
+}
+
 // Returns how many whole halves of a unit this holds.
 fn Root.halves(self) -> Integer {
   claim result.value() >= 0

@@ -137,7 +137,8 @@ pub fn aperture_range(fitted: Curve, asked: Number, gain: Gain) -> Range {
   Range { low: end, high: end }
 }
 
-fn aperture_place(fitted: Curve) -> Int {
+// Returns the last place to print of an f-number.
+pub fn aperture_place(fitted: Curve) -> Int {
   claim result == printed_place(fitted.readings.map(reading => reading.aperture))
   claim 1 <= result <= one / 1000
 
