@@ -156,3 +156,72 @@ test "--stops has to be full or third, and isn't for distance" with scenarios {
       == stopped(2, "--stops can't be used with distance")
   })
 }
+
+test "a card has a line for each mark, in full stops by default" with scenarios {
+  with_tool(() => {
+    expect run_command("studio card 0.1") == answered("""
+      f/22: 1 to 1.2
+      f/16: 1.3 to 1.7
+      f/11: 1.8 to 2.3
+      f/8: 2.4 to 4.5
+      f/5.6: 4.6 to 5
+      """)
+  })
+}
+
+test "a card takes all three options, and leaves out distances with no mark" with scenarios {
+  with_tool(() => {
+    expect run_command("studio card 0.5 --iso 400 --power 1 --stops third") == answered("""
+      f/64: 1.5
+      f/45: 2
+      f/36: 2.5
+      f/32: 3 to 4
+      f/29: 4.5
+      f/22: 5
+      """)
+    expect run_command("- card 1", input: "0 1.5\n4 0.5") == answered("f/1.4: 0 to 1\nf/1: 2")
+  })
+}
+
+test "a card has the multiples of its step, and not steps from the first reading" with scenarios {
+  with_tool(() => {
+    expect run_command("- card 0.40", input: "0.9 8\n2.3 8") == answered("f/8: 1.2 to 2")
+    expect run_command("- card 9", input: "0 8\n2 8") == answered("f/8: 0")
+  })
+}
+
+test "the tiniest step gives each mark's exact ends" with scenarios {
+  with_tool(() => {
+    // The f-number is 11 less the distance, and 11 - √88 is 1.619168480353140890868…
+    expect run_command("- card 1e-18", input: "0 11\n3 8")
+      == answered("f/11: 0 to 1.61916848035314089\nf/8: 1.619168480353140891 to 3")
+
+    most = "999999999999999999.999999999999999999"
+    expect run_command("- card 1e-18", input: "0 8\n{most} 8") == answered("f/8: 0 to {most}")
+  })
+}
+
+test "a card with no lines is refused" with scenarios {
+  with_tool(() => {
+    expect run_command("studio card 6") == stopped(
+      1,
+      "the card has no lines: no multiple of 6 from 1 to 5 has a mark from f/1 to f/64",
+    )
+    expect run_command("studio card 1 --iso 1000000") == stopped(
+      1,
+      "the card has no lines: no multiple of 1 from 1 to 5 has a mark from f/1 to f/64",
+    )
+  })
+}
+
+test "a card's step has to be a number above 0" with scenarios {
+  with_tool(() => {
+    for step in ["0", "-0.5"] {
+      expect run_command("studio card {step}") == stopped(2, "the step must be above 0")
+    }
+
+    expect run_command("studio card 1m") == stopped(2, "the step isn't a number")
+    expect run_command("studio card 1e-19")
+      == stopped(2, "the step has more than 18 decimal places")
+  })
+}

@@ -1,8 +1,10 @@
 // flashmeter FILE aperture DISTANCE [--iso ISO] [--power POWER] [--stops full|third]
 // flashmeter FILE distance F-NUMBER [--iso ISO] [--power POWER]
+// flashmeter FILE card STEP [--iso ISO] [--power POWER] [--stops full|third]
 import cli
 import io
 import system
+import ./card { Spacing }
 import ./curve { Curve, Refusal }
 import ./exposure { Gain, Settings }
 import ./marks { Stops }
@@ -23,6 +25,7 @@ data Options {
 type Question =
   | aperture(distance: Text)  // print the f-number that suits a distance
   | distance(f_number: Text)  // print the distance that suits an f-number, such as 5.6 or f/5.6
+  | card(step: Text)  // print the multiples of STEP that get each mark, in full stops by default
 
 Options is cli.Cli {
   file as "FILE",
@@ -126,6 +129,15 @@ fn answer(options: Options) -> Text {
       }
 
       number.text(distance)
+    }
+    :card(source) => {
+      written = number.read(source) catch e { fail failure(:usage, "the step {e.message}") }
+      step = Spacing.of(written) else fail failure(:usage, "the step must be above 0")
+      (fitted, gain) = load(options)
+      lines = card.lines(fitted, gain, options.stops else :full, step)
+      if lines.is_empty() { fail failure(:refused, messages.empty_card(fitted, step)) }
+
+      lines.map(messages.card_line).join("\n")
     }
   }
 }

@@ -1,4 +1,5 @@
-// The words for each rejection and refusal.
+// The words for each answer, rejection and refusal.
+import ./card
 import ./curve { Curve, Reading, Refusal, Rejection }
 import ./exposure { Gain, Setting, Unmetered }
 import ./marks { Mark }
@@ -10,6 +11,11 @@ import ./rounded { Unprintable }
 pub fn f_number(aperture: i128) -> Text { "f/{number.text(aperture)}" }
 
 pub fn mark(tenths: Mark) -> Text { f_number(marks.aperture_of(tenths)) }
+
+pub fn card_line(line: card.Line) -> Text {
+  start = "{mark(line.mark)}: {number.text(line.first)}"
+  if line.first == line.last { start } else { "{start} to {number.text(line.last)}" }
+}
 
 pub fn bad_setting(setting: Setting) -> Text { "{setting.title} must be {setting.form}" }
 
@@ -65,8 +71,16 @@ pub fn no_mark(fitted: Curve, aperture: Root) -> Text {
 }
 
 pub fn distance_refusal(fitted: Curve, distance: Number) -> Text {
-  range = "{number.text(fitted.nearest().distance)} to {number.text(fitted.farthest().distance)}"
-  "distance {number.text(distance)} is outside the measured range, {range}"
+  "distance {number.text(distance)} is outside the measured range, {distance_range(fitted)}"
+}
+
+pub fn empty_card(fitted: Curve, step: Number) -> Text {
+  multiple = "multiple of {number.text(step)} from {distance_range(fitted)}"
+  "the card has no lines: no {multiple} has a mark from f/1 to f/64"
+}
+
+fn distance_range(fitted: Curve) -> Text {
+  "{number.text(fitted.nearest().distance)} to {number.text(fitted.farthest().distance)}"
 }
 
 pub fn aperture_refusal(fitted: Curve, aperture: Number, gain: Gain, reason: Refusal) -> Text {

@@ -12,8 +12,18 @@ test "$("$PROGRAM" readings distance 1.5)" = 999999.5
 # With no LF at all, the whole file arrives in one piece.
 test "$(tr '\n' '\r' < readings | "$PROGRAM" - distance 1.5)" = 999999.5
 
+# Four times the ISO doubles each f-number. The card has 10^24 multiples.
+echo 'iso 100' >> readings
+test "$("$PROGRAM" readings aperture 250000.25 --iso 400)" = f/1500001.5
+test "$("$PROGRAM" readings distance 3 --iso 400)" = 999999.5
+test "$("$PROGRAM" readings aperture 999996.5 --iso 400 --stops third)" = f/9
+"$PROGRAM" readings card 1e-18 --stops third > card
+test "$(wc -l < card)" -eq 37
+grep -q '^f/64: 999937 to ' card
+grep -q '^f/1: .* to 1000000$' card
+
 echo '1000001 2' >> readings
 code=0
 "$PROGRAM" readings aperture 1 2> err || code=$?
 test "$code" = 3
-grep -qF 'to f/2 at 1000001 (line 1000001)' err
+grep -qF 'to f/2 at 1000001 (line 1000002)' err
