@@ -3,6 +3,7 @@
 // rises, as the general method does.
 import server/scenarios { CommandResult, run_command }
 import ./curve { Curve, Reading }
+import ./exposure { Iso, PowerDivisor }
 import ./main
 import ./number
 
@@ -128,6 +129,64 @@ test "the command prints the model's distance, or its flat stretch" (
       expect pchip(xs, ys, max(x - printing_error, xs[0])) >= y
       expect pchip(xs, ys, min(x + printing_error, xs[xs.size - 1])) <= y
     }
+  })
+}
+
+// The ISO and the N of the power, as they were metered and as they'll be shot.
+data Shoot { metered_iso: Iso, metered_divisor: PowerDivisor, iso: Iso, divisor: PowerDivisor }
+
+fn Shoot.lines(self) -> Text { "\niso {@metered_iso}\npower 1/{@metered_divisor}" }
+
+fn Shoot.options(self) -> Text { "--iso {@iso} --power 1/{@divisor}" }
+
+fn Shoot.factor(self) -> F64 {
+  power = 1.0 / F64(@divisor)
+  metered_power = 1.0 / F64(@metered_divisor)
+  (F64(@iso) / F64(@metered_iso) * (power / metered_power)).sqrt()
+}
+
+test "at new settings, the command prints the model's f-number, unless that's 0" (
+  first: Gap,
+  rest: List<Gap>,
+  interval: u8,
+  share: u8,
+  shoot: Shoot,
+) with scenarios {
+  (xs, ys) = points(first, rest)
+  x = pick(xs, interval, share)
+  scenarios.run(main.main, autostart: false, () => {
+    outcome =
+      run_command("- aperture {x} {shoot.options()}", input: file_text(xs, ys) + shoot.lines())
+    is_refused = outcome.exit_code == 1 and outcome.stderr.contains("would print as 0")
+    printed = if is_refused { 0.0 } else { float(outcome.stdout.trim_prefix("f/")) }
+    expect is_refused or printed > 0.0
+
+    // The model's own rounding grows with the factor.
+    expect (printed - shoot.factor() * pchip(xs, ys, x)).abs() <= 0.0005 + 1e-10 * shoot.factor()
+  })
+}
+
+test "at new settings, the command prints the model's distance" (
+  first: Gap,
+  rest: List<Gap>,
+  interval: u8,
+  share: u8,
+  shoot: Shoot,
+) with scenarios {
+  (xs, ys) = points(first, rest)
+  y = pick(ys, interval, share)
+
+  // Floats can't say which side of a reading this would be. curve.tests has those cases.
+  if ys.has(y) { return }
+
+  asked = (y * shoot.factor()).to_fixed(18)
+  scenarios.run(main.main, autostart: false, () => {
+    outcome =
+      run_command("- distance {asked} {shoot.options()}", input: file_text(xs, ys) + shoot.lines())
+    expect outcome.exit_code == 0
+    x = float(outcome.stdout)
+    expect pchip(xs, ys, max(x - printing_error, xs[0])) >= y
+    expect pchip(xs, ys, min(x + printing_error, xs[xs.size - 1])) <= y
   })
 }
 
