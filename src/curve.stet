@@ -302,19 +302,49 @@ pub fn Curve.distance_for(self, aperture: Number, gain: Gain = as_metered) -> Di
     }
   }
 
+  proof readings_keep_order(self, aperture, gain)
   if @nearest().compare(aperture, gain) < 0 or @farthest().compare(aperture, gain) > 0 {
     fail Refusal.out_of_range
   }
 
   // The readings from `start` up to `end` have just this f-number.
-  start = @readings.partition_point(reading => reading.compare(aperture, gain) > 0)
-  end = @readings.partition_point(reading => reading.compare(aperture, gain) >= 0)
+  start = @count_reaching(aperture, gain, 1)
+  end = @count_reaching(aperture, gain, 0)
   match end - start {
     0 => {
       near = @readings[start - 1]
+      proof cubic.ends_at_readings(@cubic(start - 1), near.aperture, aperture, gain)
       near.distance + @cubic(start - 1).offset_for(near.aperture, aperture, gain)
     }
     1 => @readings[start].distance
     else => fail Refusal.flat_stretch(@readings[start], @readings[end - 1])
   }
+}
+
+// Counts the readings whose comparison with `aperture` is at least `least`, which all come first.
+// It's `partition_point`, but a proof can't tell that a closure with big numbers returns.
+fn Curve.count_reaching(self, aperture: Number, gain: Gain, least: Int) -> Int {
+  require 0 <= least <= 1
+
+  claim 0 <= result <= @readings.size
+  claim every at in 0..@readings.size {
+    (at < result) == (@readings[at].excess(aperture, gain) >= least)
+  }
+
+  var low = 0, high = @readings.size
+  while low < high {
+    invariant 0 <= low <= high <= @readings.size
+    invariant low == 0 or @readings[low - 1].excess(aperture, gain) >= least
+    invariant high == @readings.size or @readings[high].excess(aperture, gain) < least
+
+    middle = low + (high - low) / 2
+    if @readings[middle].compare(aperture, gain) >= least {
+      low = middle + 1
+    } else {
+      high = middle
+    }
+  }
+
+  proof readings_keep_order(self, aperture, gain)
+  low
 }

@@ -1,4 +1,6 @@
 // The f-numbers that are marked on a lens.
+part proofs/marks
+
 import ./fraction { Fraction }
 import ./number { Number, one }
 import ./root { Root }
@@ -39,17 +41,19 @@ pub spec fn is_nearer_lower(square: Fraction, lower: Int, higher: Int) -> Bool {
   square.top < lower * higher * (tenth * tenth * square.bottom)
 }
 
+// No other mark is nearer by ratio, and a tie goes to the higher.
+pub spec fn is_nearest(mark: Mark, square: Fraction, marks: [Mark]) -> Bool {
+  marks.has(mark) and every other in marks {
+    (if other > mark { is_nearer_lower(square, mark, other) })
+      and (if other < mark { not is_nearer_lower(square, other, mark) })
+  }
+}
+
 pub fn position_of(aperture: Root, stops: Stops) -> Position {
   claim (result is :below) == (root.excess(aperture.square(), one) < 0)
   claim (result is :above) == (root.excess(aperture.square(), 64 * one) > 0)
 
-  // No other mark is nearer by ratio, and a tie goes to the higher.
-  claim if result is :mark(mark) {
-    stops.marks().has(mark) and every other in stops.marks() {
-      (if other > mark { is_nearer_lower(aperture.square(), mark, other) })
-        and (if other < mark { not is_nearer_lower(aperture.square(), other, mark) })
-    }
-  }
+  claim if result is :mark(mark) { is_nearest(mark, aperture.square(), stops.marks()) }
 
   if aperture.compare(one) < 0 { return :below }
   if aperture.compare(64 * one) > 0 { return :above }
@@ -58,8 +62,14 @@ pub fn position_of(aperture: Root, stops: Stops) -> Position {
   square = aperture.square_in(tenth)
   marks = stops.marks()
   for at in 0..marks.size - 1 {
-    if square < marks[at] * marks[at + 1] { return :mark(marks[at]) }
+    invariant at == 0 or square >= marks[at - 1] * marks[at]
+
+    if square < marks[at] * marks[at + 1] {
+      proof beats_every_other(aperture.square(), marks, at)
+      return :mark(marks[at])
+    }
   }
 
+  proof beats_every_other(aperture.square(), marks, marks.size - 1)
   :mark(marks[marks.size - 1])
 }

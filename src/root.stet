@@ -2,6 +2,8 @@
 //
 // It's usually irrational, so it's held as its square, which is a fraction. Comparisons are then
 // exact, and it's only rounded to be printed.
+part proofs/root
+
 import big { Integer }
 import ./exposure { Gain }
 import ./fraction { Fraction }
@@ -25,11 +27,13 @@ pub spec fn square_of(height: Int, scale: Int, gain: Gain) -> Fraction {
 
 // This has the sign of √square - value.
 pub spec fn excess(square: Fraction, value: Int) -> Int {
+  opaque
   if value < 0 { 1 } else { square.top - value * value * square.bottom }
 }
 
 // √square is at least `halves` / 2.
 pub spec fn reaches(square: Fraction, halves: Int) -> Bool {
+  opaque
   halves <= 0 or halves * halves * square.bottom <= 4 * square.top
 }
 
@@ -79,7 +83,7 @@ pub fn Root.square_in(self, unit: Int) -> i128 {
 // Returns how many whole halves of a unit this holds.
 fn Root.halves(self) -> Integer {
   claim result.value() >= 0
-  claim every halves: Int { reaches(@square(), halves) == (halves <= result.value()) }
+  claim reaches(@square(), result.value()) and not reaches(@square(), result.value() + 1)
 
   wide.square_root(wide.divide(@top.mul_int(4), @bottom))
 }
@@ -90,7 +94,12 @@ pub fn Root.rounded(self, place: Int) -> Integer {
 
   claim result.value() >= 0 and is_nearest(result.value(), @square(), place)
 
-  wide.divide(@halves().add_int(place), Integer.from_int(2 * place)).mul_int(place)
+  halves = @halves()
+  nearest = wide.divide(halves.add_int(place), Integer.from_int(2 * place)).mul_int(place)
+  proof whole_places(halves.value() + place, place)
+  proof reaches_less(@square(), 2 * nearest.value() - place, halves.value())
+  proof reaches_less(@square(), halves.value() + 1, 2 * nearest.value() + place)
+  nearest
 }
 
 pub fn Root.rounded_down(self, place: Int) -> Integer {
@@ -99,7 +108,14 @@ pub fn Root.rounded_down(self, place: Int) -> Integer {
   claim result.value() >= 0 and result.value() % place == 0
   claim excess(@square(), result.value()) >= 0 > excess(@square(), result.value() + place)
 
-  wide.divide(@halves(), Integer.from_int(2 * place)).mul_int(place)
+  halves = @halves()
+  down = wide.divide(halves, Integer.from_int(2 * place)).mul_int(place)
+  proof whole_places(halves.value(), place)
+  proof reaches_less(@square(), 2 * down.value(), halves.value())
+  proof reaches_less(@square(), halves.value() + 1, 2 * (down.value() + place))
+  proof two_halves(@square(), down.value())
+  proof two_halves(@square(), down.value() + place)
+  down
 }
 
 pub fn Root.rounded_up(self, place: Int) -> Integer {
@@ -109,5 +125,6 @@ pub fn Root.rounded_up(self, place: Int) -> Integer {
   claim excess(@square(), result.value() - place) > 0 >= excess(@square(), result.value())
 
   down = @rounded_down(place)
+  proof excess_falls(@square(), down.value() - place, down.value())
   if down.mul(down).mul(@bottom).compare(@top) == 0 { down } else { down.add_int(place) }
 }

@@ -85,21 +85,42 @@ pub proof fn stays_within_step(cubic: Cubic, offset: Int) {
   never_turns_back(cubic, offset, width)
 }
 
-// Compares the exact fall at `offset` with any `fall` that the step doesn't pass through.
-pub proof fn is_between_ends(cubic: Cubic, offset: Int, fall: Int) {
-  require 0 <= offset <= cubic.step.width
+// At any settings, a cubic's ends compare with an f-number as its two readings do.
+pub proof fn ends_at_readings(cubic: Cubic, start: Int, aperture: Int, gain: Gain) {
+  claim root.excess(cubic.square_at(start, 0, gain), aperture).sign()
+    == root.excess(root.square_of(start, 1, gain), aperture).sign()
+  claim root.excess(cubic.square_at(start, cubic.step.width, gain), aperture).sign()
+    == root.excess(root.square_of(start - cubic.step.fall, 1, gain), aperture).sign()
 
-  spec fallen = cubic.hermite(offset)
-  spec target = fall * cubic.scale()
-  claim if fall <= 0 { fallen >= target }
-  claim if fall < 0 or (fall == 0 and cubic.step.fall > 0 and offset > 0) { fallen > target }
-  claim if fall >= cubic.step.fall { fallen <= target }
-  claim if fall > cubic.step.fall
-      or (fall == cubic.step.fall and fall > 0 and offset < cubic.step.width) {
-    fallen < target
-  }
+  prove cubic.scale() > 0
+  prove cubic.hermite(0) == 0
+  prove start * cubic.scale() - cubic.hermite(cubic.step.width)
+    == (start - cubic.step.fall) * cubic.scale()
 
-  never_turns_back(cubic, 0, offset)
-  never_turns_back(cubic, offset, cubic.step.width)
+  root.scale_cancels(start, cubic.scale(), gain, aperture)
+  root.scale_cancels(start - cubic.step.fall, cubic.scale(), gain, aperture)
+}
+
+pub proof fn falls_at_any_gain(
+  cubic: Cubic,
+  start: Int,
+  a: Int,
+  b: Int,
+  aperture: Int,
+  gain: Gain,
+) {
+  require 0 <= a <= b <= cubic.step.width, start >= cubic.step.fall
+
+  spec near = root.excess(cubic.square_at(start, a, gain), aperture)
+  spec far = root.excess(cubic.square_at(start, b, gain), aperture)
+  claim near >= far
+  claim if cubic.step.fall > 0 and a < b and far >= 0 { near > 0 }
+  claim if cubic.step.fall > 0 and a < b and near <= 0 { far < 0 }
+
+  never_turns_back(cubic, a, b)
+  never_turns_back(cubic, b, cubic.step.width)
   prove cubic.hermite(cubic.step.width) == cubic.step.fall * cubic.scale()
+  mul_monotonic(cubic.step.fall, start, cubic.scale())
+  top = start * cubic.scale()
+  root.excess_grows(top - cubic.hermite(b), top - cubic.hermite(a), cubic.scale(), gain, aperture)
 }

@@ -68,11 +68,30 @@ proof fn crosses_once_in_step(
   claim if distance > answer { excess(near, piece, distance, aperture, gain) < 0 }
 
   offset = distance - near.distance
+  cubic.ends_at_readings(piece, near.aperture, aperture, gain)
   if not near.excess(aperture, gain) > 0 > far.excess(aperture, gain) {
-    cubic.is_between_ends(piece, offset, near.aperture - aperture)
+    cubic.falls_at_any_gain(piece, near.aperture, 0, offset, aperture, gain)
+    cubic.falls_at_any_gain(piece, near.aperture, offset, piece.step.width, aperture, gain)
   } else if distance < answer {
-    cubic.never_turns_back(piece, offset, answer - near.distance)
+    cubic.falls_at_any_gain(piece, near.aperture, offset, answer - near.distance, aperture, gain)
   } else if distance > answer {
-    cubic.never_turns_back(piece, answer + 1 - near.distance, offset)
+    cubic.falls_at_any_gain(
+      piece,
+      near.aperture,
+      answer + 1 - near.distance,
+      offset,
+      aperture,
+      gain,
+    )
+  }
+}
+
+proof fn readings_keep_order(curve: Curve, aperture: Int, gain: Gain) {
+  claim every i in 0..curve.readings.size {
+    every j in i + 1..curve.readings.size {
+      curve.readings[i].excess(aperture, gain) >= curve.readings[j].excess(aperture, gain)
+    }
+  } by {
+    root.excess_grows(curve.readings[j].aperture, curve.readings[i].aperture, 1, gain, aperture)
   }
 }
