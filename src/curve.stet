@@ -3,6 +3,7 @@ part proofs/curve
 
 import ./cubic { Cubic, Step }
 import ./exposure { Gain, as_metered }
+import ./fraction { Fraction, whole }
 import ./number { Number }
 import ./pchip
 import ./root { Root }
@@ -270,6 +271,7 @@ fn Curve.step_holding(self, distance: Number) -> Int {
 
   claim 0 <= result < @readings.size - 1
   claim @readings[result].distance <= distance <= @readings[result + 1].distance
+  claim result == 0 or @readings[result].distance < distance
 
   @readings[1..].partition_point(reading => reading.distance < distance)
 }

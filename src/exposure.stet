@@ -29,6 +29,10 @@ pub type Factor = Int where 1 <= it <= 1_024_000_000
 // The new settings give top / bottom times the exposure, so an f-number grows by its square root.
 pub data Gain { top: Factor, bottom: Factor }
 
+pub spec fn Gain.is_at_most(self, other: Gain) -> Bool {
+  @top * other.bottom <= other.top * @bottom
+}
+
 pub const as_metered = Gain { top: 1, bottom: 1 }
 
 // The settings that were asked for, but that the readings don't give.
@@ -71,4 +75,14 @@ pub fn gain(metered: Settings, wanted: Settings) -> Gain {
   top = (wanted.iso else metered_iso) * metered_divisor
   bottom = metered_iso * (wanted.power_divisor else metered_divisor)
   if top == bottom { as_metered } else { Gain { top, bottom } }
+}
+
+// A setting that's left out counts as the metered one.
+pub proof fn more_light_is_more_gain(metered: Settings, less: Settings, more: Settings) {
+  require gain(metered, less) succeeds, gain(metered, more) succeeds
+  require (less.iso else metered.iso else 1) <= (more.iso else metered.iso else 1)
+  require (less.power_divisor else metered.power_divisor else 1)
+    >= (more.power_divisor else metered.power_divisor else 1)
+
+  claim gain(metered, less).is_at_most(gain(metered, more))
 }

@@ -21,6 +21,11 @@ pub spec fn Fraction.over(self, other: Fraction) -> Fraction {
   Fraction { top: @top * other.bottom, bottom: @bottom * other.top }
 }
 
+// Both bottoms have to be positive.
+pub spec fn Fraction.is_at_most(self, other: Fraction) -> Bool {
+  @top * other.bottom <= other.top * @bottom
+}
+
 // This is false of every value if the fraction came from a division by zero.
 pub spec fn Fraction.rounds_down_to(self, value: Int) -> Bool {
   @bottom > 0 and value * @bottom <= @top < (value + 1) * @bottom
@@ -31,4 +36,16 @@ pub proof fn cancels(fraction: Fraction, dividend: Int, divisor: Int, factor: In
   require fraction.top == dividend * factor, fraction.bottom == divisor * factor
 
   claim fraction.rounds_down_to(dividend / divisor)
+}
+
+pub proof fn order_is_transitive(low: Fraction, middle: Fraction, high: Fraction) {
+  require low.bottom > 0, middle.bottom > 0, high.bottom > 0
+
+  claim if low.is_at_most(middle) and middle.is_at_most(high) { low.is_at_most(high) }
+
+  if low.is_at_most(middle) and middle.is_at_most(high) {
+    mul_monotonic(low.top * middle.bottom, middle.top * low.bottom, high.bottom)
+    mul_monotonic(middle.top * high.bottom, high.top * middle.bottom, low.bottom)
+    prove (high.top * low.bottom - low.top * high.bottom) * middle.bottom >= 0
+  }
 }

@@ -36,6 +36,15 @@ pub fn aperture_of(mark: Mark) -> Number { i128(mark) * tenth }
 // Where an f-number falls on the lens.
 pub type Position = below | mark(Mark) | above
 
+// Puts positions in the order of their f-numbers.
+pub spec fn Position.rank(self) -> Int {
+  match self {
+    :below => 0
+    :mark(mark) => mark
+    :above => 641
+  }
+}
+
 // By ratio, √square is nearer to the lower of these two marks.
 pub spec fn is_nearer_lower(square: Fraction, lower: Int, higher: Int) -> Bool {
   square.top < lower * higher * (tenth * tenth * square.bottom)

@@ -69,6 +69,20 @@ pub fn aperture_with_gain(fitted: Curve, distance: Number, gain: Gain) -> i128 {
   claim terminates
   claim (fails Refusal.out_of_range) == (aperture_at(fitted, distance) fails)
   claim if succeeds { 0 < result < one * one }
+  claim if fitted.exact_aperture_at(distance, gain) returns exact {
+    nearest = exact.rounded(aperture_place(fitted)).value()
+    if gain.top == gain.bottom {
+      succeeds and result == aperture_at(fitted, distance)
+    } else if nearest >= one * one {
+      fails Unprintable.too_large
+    } else if gain.top > gain.bottom {
+      succeeds and result == max(nearest, aperture_at(fitted, distance))
+    } else if nearest == 0 {
+      fails Unprintable.rounds_to_zero
+    } else {
+      succeeds and result == nearest
+    }
+  }
 
   metered = aperture_at(fitted, distance)
   if gain.top == gain.bottom { return metered }

@@ -13,6 +13,107 @@ pub proof fn never_rises(curve: Curve, near: Number, far: Number) {
   }
 }
 
+// The metered f-number, with no rounding, at `offset` along a cubic that starts at `start`.
+spec fn height(start: Int, piece: Cubic, offset: Int) -> Fraction {
+  Fraction { top: start * piece.scale() - piece.hermite(offset), bottom: piece.scale() }
+}
+
+proof fn height_is_within_step(start: Int, piece: Cubic, offset: Int) {
+  require 0 <= offset <= piece.step.width, start >= piece.step.fall
+
+  spec exact = height(start, piece, offset)
+  spec rounded_up = start - piece.rounded_hermite(offset)
+  claim exact.top >= 0 and exact.bottom > 0
+  claim whole(start - piece.step.fall).is_at_most(exact) and exact.is_at_most(whole(start))
+  claim whole(rounded_up - 1).is_at_most(exact) and exact.is_at_most(whole(rounded_up))
+
+  cubic.never_turns_back(piece, offset, piece.step.width)
+  prove piece.hermite(piece.step.width) == piece.step.fall * piece.scale()
+  mul_monotonic(piece.step.fall, start, piece.scale())
+}
+
+// Neither stepping back nor less light raises the exact f-number.
+pub proof fn exact_never_rises(curve: Curve, near: Number, far: Number, more: Gain, less: Gain) {
+  require curve.nearest().distance <= near <= far <= curve.farthest().distance
+  require less.is_at_most(more)
+
+  claim curve.exact_aperture_at(far, less)
+    .square()
+    .is_at_most(curve.exact_aperture_at(near, more).square())
+
+  near_at = curve.step_holding(near)
+  far_at = curve.step_holding(far)
+  near_start = curve.readings[near_at]
+  far_start = curve.readings[far_at]
+  high = height(near_start.aperture, curve.cubic(near_at), near - near_start.distance)
+  low = height(far_start.aperture, curve.cubic(far_at), far - far_start.distance)
+  height_is_within_step(near_start.aperture, curve.cubic(near_at), near - near_start.distance)
+  height_is_within_step(far_start.aperture, curve.cubic(far_at), far - far_start.distance)
+  prove near_at <= far_at
+  if near_at == far_at {
+    cubic.never_turns_back(
+      curve.cubic(near_at),
+      near - near_start.distance,
+      far - near_start.distance,
+    )
+    mul_monotonic(low.top, high.top, low.bottom)
+  } else {
+    between = whole(curve.readings[near_at + 1].aperture)
+    fraction.order_is_transitive(low, whole(far_start.aperture), between)
+    fraction.order_is_transitive(low, between, high)
+  }
+
+  root.square_grows(low, high, less, more)
+}
+
+// Less light gives no more than the metered f-number that was rounded up to a unit.
+pub proof fn less_light_is_below_metered(curve: Curve, distance: Number, gain: Gain) {
+  require curve.nearest().distance <= distance <= curve.farthest().distance
+  require gain.top <= gain.bottom
+
+  claim curve.exact_aperture_at(distance, gain)
+    .square()
+    .is_at_most(root.square_of(curve.aperture_at(distance), 1, as_metered))
+
+  at = curve.step_holding(distance)
+  start = curve.readings[at]
+  height_is_within_step(start.aperture, curve.cubic(at), distance - start.distance)
+  exact = height(start.aperture, curve.cubic(at), distance - start.distance)
+  root.square_grows(exact, whole(curve.aperture_at(distance)), gain, as_metered)
+}
+
+// From f/0.00000001 up, even the least gain makes up for that rounding.
+pub proof fn more_light_is_above_metered(curve: Curve, distance: Number, gain: Gain) {
+  require curve.nearest().distance <= distance <= curve.farthest().distance
+  require gain.top > gain.bottom, curve.aperture_at(distance) >= number.one / 100_000_000
+
+  claim root.square_of(curve.aperture_at(distance), 1, as_metered)
+    .is_at_most(curve.exact_aperture_at(distance, gain).square())
+
+  at = curve.step_holding(distance)
+  start = curve.readings[at]
+  height_is_within_step(start.aperture, curve.cubic(at), distance - start.distance)
+  exact = height(start.aperture, curve.cubic(at), distance - start.distance)
+  metered = curve.aperture_at(distance)
+  root.square_grows(whole(metered - 1), exact, gain, gain)
+  least_gain_adds_a_unit(metered, gain)
+  fraction.order_is_transitive(
+    root.square_of(metered, 1, as_metered),
+    root.square_of(metered - 1, 1, gain),
+    root.square_of(exact.top, exact.bottom, gain),
+  )
+}
+
+proof fn least_gain_adds_a_unit(metered: Int, gain: Gain) {
+  require gain.top > gain.bottom, metered >= number.one / 100_000_000
+
+  claim root.square_of(metered, 1, as_metered).is_at_most(root.square_of(metered - 1, 1, gain))
+
+  mul_monotonic(3 * gain.bottom, metered - 1, metered - 1)
+  mul_monotonic(2 * metered - 1, 3 * (metered - 1), gain.bottom)
+  mul_monotonic(gain.bottom + 1, gain.top, (metered - 1) * (metered - 1))
+}
+
 // An f-number that's answered suits no other distance.
 pub proof fn crosses_once(curve: Curve, aperture: Number, gain: Gain, distance: Number) {
   require curve.distance_for(aperture, gain) succeeds

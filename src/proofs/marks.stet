@@ -33,3 +33,17 @@ proof fn beats_every_other(square: Fraction, marks: [Mark], at: Int) {
     mul_monotonic(marks[at + 1], marks[i], marks[at])
   }
 }
+
+pub proof fn keeps_order(low: Root, high: Root, stops: Stops) {
+  require low.square().is_at_most(high.square())
+
+  claim position_of(low, stops).rank() <= position_of(high, stops).rank()
+
+  if position_of(low, stops) is :above {
+    root.excess_keeps_order(low.square(), high.square(), 64 * one)
+  } else if position_of(high, stops) is :below {
+    root.excess_keeps_order(low.square(), high.square(), one)
+  } else if position_of(low, stops) is :mark(a) and position_of(high, stops) is :mark(b) {
+    fraction.order_is_transitive(fraction.whole(b * a * tenth * tenth), low.square(), high.square())
+  }
+}

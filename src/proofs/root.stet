@@ -61,3 +61,50 @@ proof fn whole_places(halves: Int, place: Int) {
   spec rounded = halves / (2 * place) * place
   claim rounded >= 0 and rounded % place == 0 and 2 * rounded <= halves < 2 * rounded + 2 * place
 }
+
+// The square grows with the metered f-number, and with the gain.
+pub proof fn square_grows(low: Fraction, high: Fraction, less: Gain, more: Gain) {
+  require low.top >= 0, low.bottom > 0, high.bottom > 0, low.is_at_most(high), less.is_at_most(more)
+
+  claim square_of(low.top, low.bottom, less).is_at_most(square_of(high.top, high.bottom, more))
+
+  left = low.top * high.bottom
+  right = high.top * low.bottom
+  squares_keep_order(left, right, less.top * more.bottom)
+  mul_monotonic(less.top * more.bottom, more.top * less.bottom, right * right)
+}
+
+pub proof fn nearest_keeps_order(
+  low: Fraction,
+  high: Fraction,
+  rounded_low: Int,
+  rounded_high: Int,
+  place: Int,
+) {
+  require low.bottom > 0, high.bottom > 0, low.is_at_most(high)
+  require is_nearest(rounded_low, low, place), is_nearest(rounded_high, high, place)
+
+  claim rounded_low <= rounded_high
+
+  halves = 2 * rounded_low - place
+  fraction.order_is_transitive(Fraction { top: halves * halves, bottom: 4 }, low, high)
+  prove reaches(high, halves)
+  reaches_less(high, 2 * rounded_high + place, halves)
+  prove rounded_low < rounded_high + place
+}
+
+pub proof fn whole_root_reaches(value: Int, halves: Int) {
+  require value >= 0
+
+  claim reaches(square_of(value, 1, exposure.as_metered), halves) == (halves <= 2 * value)
+}
+
+pub proof fn excess_keeps_order(low: Fraction, high: Fraction, value: Int) {
+  require low.bottom > 0, high.bottom > 0, low.is_at_most(high), value >= 0
+
+  claim if excess(low, value) >= 0 { excess(high, value) >= 0 }
+  claim if excess(high, value) <= 0 { excess(low, value) <= 0 }
+
+  fraction.order_is_transitive(fraction.whole(value * value), low, high)
+  fraction.order_is_transitive(low, high, fraction.whole(value * value))
+}

@@ -30,6 +30,113 @@ pub proof fn never_rises(fitted: Curve, near: Number, far: Number) {
   )
 }
 
+proof fn metered_is_nearest(fitted: Curve, distance: Number) {
+  require fitted.nearest().distance <= distance <= fitted.farthest().distance
+
+  claim root.is_nearest(
+    aperture_at(fitted, distance),
+    root.square_of(fitted.aperture_at(distance), 1, as_metered),
+    aperture_place(fitted),
+  )
+
+  root.whole_root_reaches(
+    fitted.aperture_at(distance),
+    2 * aperture_at(fitted, distance) - aperture_place(fitted),
+  )
+  root.whole_root_reaches(
+    fitted.aperture_at(distance),
+    2 * aperture_at(fitted, distance) + aperture_place(fitted),
+  )
+}
+
+// How rounding once, at the new settings, compares with what's printed at the metered ones.
+proof fn compares_with_metered(fitted: Curve, distance: Number, gain: Gain, once: Int) {
+  require fitted.exact_aperture_at(distance, gain) returns _,
+    aperture_at(fitted, distance) returns _
+  require root.is_nearest(
+    once,
+    fitted.exact_aperture_at(distance, gain).square(),
+    aperture_place(fitted),
+  )
+
+  spec printed = aperture_at(fitted, distance)
+  claim if gain.top <= gain.bottom { once <= printed }
+  claim if gain.top > gain.bottom and fitted.aperture_at(distance) >= one / 100_000_000 {
+    once >= printed
+  }
+
+  exact = fitted.exact_aperture_at(distance, gain).square()
+  metered = root.square_of(fitted.aperture_at(distance), 1, as_metered)
+  metered_is_nearest(fitted, distance)
+  if gain.top <= gain.bottom {
+    curve.less_light_is_below_metered(fitted, distance, gain)
+    root.nearest_keeps_order(exact, metered, once, printed, aperture_place(fitted))
+  } else if fitted.aperture_at(distance) >= one / 100_000_000 {
+    curve.more_light_is_above_metered(fitted, distance, gain)
+    root.nearest_keeps_order(metered, exact, printed, once, aperture_place(fitted))
+  }
+}
+
+// Unless it was metered below f/0.00000001, an f-number at other settings is rounded just once.
+pub proof fn is_rounded_once(fitted: Curve, distance: Number, gain: Gain) {
+  require gain.top != gain.bottom, aperture_with_gain(fitted, distance, gain) succeeds
+  require fitted.aperture_at(distance) >= one / 100_000_000
+
+  claim root.is_nearest(
+    aperture_with_gain(fitted, distance, gain),
+    fitted.exact_aperture_at(distance, gain).square(),
+    printed_place(fitted.readings.map(reading => reading.aperture)),
+  )
+
+  once = fitted.exact_aperture_at(distance, gain).rounded(aperture_place(fitted))
+  compares_with_metered(fitted, distance, gain, once.value())
+}
+
+// Neither stepping back nor less light raises the printed f-number.
+pub proof fn never_rises_at_any_gain(
+  fitted: Curve,
+  near: Number,
+  far: Number,
+  more: Gain,
+  less: Gain,
+) {
+  require near <= far, less.is_at_most(more)
+  require aperture_with_gain(fitted, near, more) succeeds,
+    aperture_with_gain(fitted, far, less) succeeds
+
+  // These only suppose that the big-number library doesn't run out of stack.
+  require fitted.exact_aperture_at(near, more) returns exact
+    and exact.rounded(aperture_place(fitted)) returns _
+  require fitted.exact_aperture_at(far, less) returns exact
+    and exact.rounded(aperture_place(fitted)) returns _
+
+  claim aperture_with_gain(fitted, near, more) >= aperture_with_gain(fitted, far, less)
+
+  high = fitted.exact_aperture_at(near, more)
+  low = fitted.exact_aperture_at(far, less)
+  place = aperture_place(fitted)
+  curve.exact_never_rises(fitted, near, far, more, less)
+  rounded_low = low.rounded(place)
+  rounded_high = high.rounded(place)
+  root.nearest_keeps_order(
+    low.square(),
+    high.square(),
+    rounded_low.value(),
+    rounded_high.value(),
+    place,
+  )
+  never_rises(fitted, near, far)
+  compares_with_metered(fitted, far, less, rounded_low.value())
+  gains_keep_order(less, more)
+}
+
+proof fn gains_keep_order(less: Gain, more: Gain) {
+  require less.is_at_most(more)
+
+  claim if less.top >= less.bottom { more.top >= more.bottom }
+  claim if less.top > less.bottom { more.top > more.bottom }
+}
+
 // The curve has the f-number within half of the last printed place, and nowhere else.
 pub proof fn distance_is_within_half_a_place(
   fitted: Curve,
