@@ -66,7 +66,6 @@ pub fn lines(fitted: Curve, gain: Gain, stops: Stops, step: Spacing) -> List<Lin
 
   var card = List<Line>()
   var first = (fitted.nearest().distance + step - 1) / step * step
-  proof next_multiple(first - step, step)
   while first <= fitted.farthest().distance {
     invariant first >= fitted.nearest().distance and first % step == 0
     invariant every line in card {

@@ -96,6 +96,8 @@ pub fn Cubic.offset_for(self, start: Length, aperture: Number, gain: Gain) -> Le
   var low: Length = 0, high = @step.width
   while high - low > 1 {
     invariant 0 <= low < high <= @step.width
+
+    // The curve crosses the f-number between `low` and `high`.
     invariant root.excess(@square_at(start, low, gain), aperture) >= 0
     invariant root.excess(@square_at(start, high, gain), aperture) < 0
 

@@ -42,10 +42,4 @@ pub proof fn order_is_transitive(low: Fraction, middle: Fraction, high: Fraction
   require low.bottom > 0, middle.bottom > 0, high.bottom > 0
 
   claim if low.is_at_most(middle) and middle.is_at_most(high) { low.is_at_most(high) }
-
-  if low.is_at_most(middle) and middle.is_at_most(high) {
-    mul_monotonic(low.top * middle.bottom, middle.top * low.bottom, high.bottom)
-    mul_monotonic(middle.top * high.bottom, high.top * middle.bottom, low.bottom)
-    prove (high.top * low.bottom - low.top * high.bottom) * middle.bottom >= 0
-  }
 }

@@ -79,6 +79,5 @@ pub fn position_of(aperture: Root, stops: Stops) -> Position {
     }
   }
 
-  proof beats_every_other(aperture.square(), marks, marks.size - 1)
   :mark(marks[marks.size - 1])
 }

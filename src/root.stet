@@ -96,9 +96,7 @@ pub fn Root.rounded(self, place: Int) -> Integer {
 
   halves = @halves()
   nearest = wide.divide(halves.add_int(place), Integer.from_int(2 * place)).mul_int(place)
-  proof whole_places(halves.value() + place, place)
   proof reaches_less(@square(), 2 * nearest.value() - place, halves.value())
-  proof reaches_less(@square(), halves.value() + 1, 2 * nearest.value() + place)
   nearest
 }
 
@@ -110,11 +108,8 @@ pub fn Root.rounded_down(self, place: Int) -> Integer {
 
   halves = @halves()
   down = wide.divide(halves, Integer.from_int(2 * place)).mul_int(place)
-  proof whole_places(halves.value(), place)
   proof reaches_less(@square(), 2 * down.value(), halves.value())
   proof reaches_less(@square(), halves.value() + 1, 2 * (down.value() + place))
-  proof two_halves(@square(), down.value())
-  proof two_halves(@square(), down.value() + place)
   down
 }
 
@@ -125,6 +120,5 @@ pub fn Root.rounded_up(self, place: Int) -> Integer {
   claim excess(@square(), result.value() - place) > 0 >= excess(@square(), result.value())
 
   down = @rounded_down(place)
-  proof excess_falls(@square(), down.value() - place, down.value())
   if down.mul(down).mul(@bottom).compare(@top) == 0 { down } else { down.add_int(place) }
 }

@@ -143,7 +143,6 @@ pub fn aperture_range(fitted: Curve, asked: Number, gain: Gain) -> Range {
   highest = Root.of(fitted.nearest().aperture, gain)
   for place in [aperture_place(fitted), 1] {
     range = Range { low: lowest.rounded_up(place), high: highest.rounded_down(place) }
-    proof root.excess_falls(lowest.square(), asked, range.low.value())
     proof root.excess_falls(lowest.square(), range.low.value(), asked)
     proof root.excess_falls(highest.square(), asked, range.high.value())
     if range.low.compare(range.high) <= 0 { return range }
@@ -151,8 +150,6 @@ pub fn aperture_range(fitted: Curve, asked: Number, gain: Gain) -> Range {
 
   // The whole range lies between two units, as when the curve is level.
   end = if lowest.compare(asked) > 0 { lowest.rounded_up(1) } else { highest.rounded_down(1) }
-  proof root.excess_falls(lowest.square(), end.value(), asked)
-  proof root.excess_falls(highest.square(), asked, end.value())
   Range { low: end, high: end }
 }
 

@@ -53,10 +53,7 @@ proof fn bezier_grows(first: Int, second: Int, fall: Int, width: Int, a: Int, b:
 
   gaps_are_nonnegative(first, second, 3 * fall, left, middle, right)
   gaps = first * left + (second - first) * middle + (3 * fall - second) * right
-  if fall > 0 and a < b {
-    prove x * x + x * y + y * y > 0
-    product_is_positive(b - a, gaps)
-  }
+  if fall > 0 and a < b { product_is_positive(b - a, gaps) }
 }
 
 pub proof fn never_turns_back(cubic: Cubic, a: Int, b: Int) {
@@ -92,11 +89,6 @@ pub proof fn ends_at_readings(cubic: Cubic, start: Int, aperture: Int, gain: Gai
   claim root.excess(cubic.square_at(start, cubic.step.width, gain), aperture).sign()
     == root.excess(root.square_of(start - cubic.step.fall, 1, gain), aperture).sign()
 
-  prove cubic.scale() > 0
-  prove cubic.hermite(0) == 0
-  prove start * cubic.scale() - cubic.hermite(cubic.step.width)
-    == (start - cubic.step.fall) * cubic.scale()
-
   root.scale_cancels(start, cubic.scale(), gain, aperture)
   root.scale_cancels(start - cubic.step.fall, cubic.scale(), gain, aperture)
 }
@@ -120,7 +112,6 @@ pub proof fn falls_at_any_gain(
   never_turns_back(cubic, a, b)
   never_turns_back(cubic, b, cubic.step.width)
   prove cubic.hermite(cubic.step.width) == cubic.step.fall * cubic.scale()
-  mul_monotonic(cubic.step.fall, start, cubic.scale())
   top = start * cubic.scale()
   root.excess_grows(top - cubic.hermite(b), top - cubic.hermite(a), cubic.scale(), gain, aperture)
 }

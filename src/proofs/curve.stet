@@ -28,8 +28,6 @@ proof fn height_is_within_step(start: Int, piece: Cubic, offset: Int) {
   claim whole(rounded_up - 1).is_at_most(exact) and exact.is_at_most(whole(rounded_up))
 
   cubic.never_turns_back(piece, offset, piece.step.width)
-  prove piece.hermite(piece.step.width) == piece.step.fall * piece.scale()
-  mul_monotonic(piece.step.fall, start, piece.scale())
 }
 
 // Neither stepping back nor less light raises the exact f-number.
@@ -108,10 +106,6 @@ proof fn least_gain_adds_a_unit(metered: Int, gain: Gain) {
   require gain.top > gain.bottom, metered >= number.one / 100_000_000
 
   claim root.square_of(metered, 1, as_metered).is_at_most(root.square_of(metered - 1, 1, gain))
-
-  mul_monotonic(3 * gain.bottom, metered - 1, metered - 1)
-  mul_monotonic(2 * metered - 1, 3 * (metered - 1), gain.bottom)
-  mul_monotonic(gain.bottom + 1, gain.top, (metered - 1) * (metered - 1))
 }
 
 // An f-number that's answered suits no other distance.
@@ -192,7 +186,5 @@ proof fn readings_keep_order(curve: Curve, aperture: Int, gain: Gain) {
     every j in i + 1..curve.readings.size {
       curve.readings[i].excess(aperture, gain) >= curve.readings[j].excess(aperture, gain)
     }
-  } by {
-    root.excess_grows(curve.readings[j].aperture, curve.readings[i].aperture, 1, gain, aperture)
   }
 }
