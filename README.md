@@ -2,11 +2,14 @@
 
 Joins flash meter readings with a shape-preserving curve (PCHIP), and tells you what aperture suits
 a distance, or what distance suits an aperture. It refuses a question that has no single answer, or
-is outside what you measured.
+is outside what you measured. It can answer for another ISO or flash power, give a lens's nearest
+mark, and print a card to tape to the flash.
 
 Build it with `stet build`, which writes tmp/main. Then:
 
     $ cat > studio.txt <<END
+    iso 100
+    power 1/4
     # metres  f-number
     1    22
     1.5  16
@@ -23,11 +26,25 @@ Build it with `stet build`, which writes tmp/main. Then:
     flashmeter: f/8 has no single distance: the curve is flat from 3 to 3.5
     $ tmp/main studio.txt aperture 5.001
     flashmeter: distance 5.001 is outside the measured range, 1 to 5
+    $ tmp/main studio.txt aperture 2.5 --iso 400 --power 1/8
+    f/12.5672
+    $ tmp/main studio.txt aperture 2.5 --stops third
+    f/9
+    $ tmp/main studio.txt card 0.1
+    f/22: 1 to 1.2
+    f/16: 1.3 to 1.7
+    f/11: 1.8 to 2.3
+    f/8: 2.4 to 4.5
+    f/5.6: 4.6 to 5
+
+**Wide gaps between readings underexpose, so meter at least at each doubling of distance.** Light
+falls off faster near the flash than the curve can tell from readings that are far apart. With
+`1 22`, `4 5.6` and `16 1.4`, distance 2 gives f/15.0411, nearly a stop from the f/11 that it needs.
 
 | Exit code | Meaning |
 |-|-|
 | 0 | The question was answered. |
-| 1 | The question was refused: it's out of range, or matches a flat stretch. |
+| 1 | The question was refused: it's out of range, matches a flat stretch or needs a setting that wasn't metered, or the f-number can't be printed or has no mark, or the card has no lines. |
 | 2 | The command line is wrong, or the file can't be read. |
 | 3 | The readings were rejected: a bad line, a pair that contradict each other, or too few. |
 | 101 | The answer couldn't be written, as on a full disk. |
@@ -42,13 +59,31 @@ Build it with `stet build`, which writes tmp/main. Then:
 - The lines can be in any order, and must cover at least two distances.
 - A reading that's repeated exactly counts once. Two different f-numbers at one distance are
   rejected, and not averaged.
+- One line such as `iso 100`, and one such as `power 1/4`, say what you metered at. They can be
+  anywhere, in either letter case, with spaces or a comma. An ISO is a whole number from 1 to 1000000.
+  A power is `1`, or `1/N` with a whole N from 1 to 1024.
+
+## Settings, marks and the card
+- `--iso` and `--power` follow any command, and give the settings that you'll shoot at. Each needs
+  its line in the readings, and one that you leave out stays as metered. Every f-number on the curve
+  is multiplied by the square root of (new ISO / metered ISO) × (new power / metered power).
+  `distance` takes an f-number at the new settings, and refusals give theirs at them.
+- `aperture` refuses an f-number that would print as 0, or with over 18 digits before the point.
+- `--stops full` or `--stops third` makes `aperture` print the mark that's nearest by ratio to the
+  unrounded f-number, or the higher of two. Below f/1 and above f/64 there's no mark.
+  - Full: 1 1.4 2 2.8 4 5.6 8 11 16 22 32 45 64.
+  - Third adds: 1.1 1.2 1.6 1.8 2.2 2.5 3.2 3.5 4.5 5 6.3 7.1 9 10 13 14 18 20 25 29 36 40 51 57.
+- `card STEP` covers every whole multiple of STEP in the measured range. Each mark that any of them
+  gets has a line, with its first and last such distance. Those with no mark are left out. It takes
+  all three options, and uses full stops by default.
 
 ## Tolerance
 There is none in any comparison. Numbers are exact decimals, with up to 18 digits on each side of
 the point, and a longer one is rejected, never rounded. So f/8.0 matches a flat stretch at f/8, and
 f/8.001 doesn't. An answer is rounded to three more decimal places than the most precise reading of
 its kind has, or 18 at most, and is printed without trailing zeros. A reading's own trailing zeros
-don't count, so 8.00 has no decimal places.
+don't count, so 8.00 has no decimal places. Other settings change neither the places nor the
+exactness: the range, flat stretches and marks are judged before any rounding.
 
 ## What's proved
 These hold for all readings and questions, from the numbers that were read to the number or refusal
@@ -61,34 +96,52 @@ that's to be printed.
   that the textbook's formulas give there. A slope is rounded down, by less than 10⁻¹⁸ of an
   f-number across the whole step. The rules below are about the curve with those rounded slopes.
 - The curve passes through every reading, overshoots none, and never rises with distance. All three
-  still hold of the printed f-number.
-- A question is refused as out of range just when it's beyond every reading.
-- An f-number that was measured at two or more distances is refused, with the two ends of its whole
-  flat stretch. Every other question in range is answered.
-- An answer is worked out to 18 places, and then rounded to the nearest, at just the place that
-  Tolerance gives. That never takes it past a reading.
+  still hold of the printed f-number, at the metered settings.
+- At any settings, a question is refused as out of range just when it's beyond every reading. The
+  range of f-numbers that's then shown doesn't include what was asked.
+- An f-number that the readings give at two or more distances is refused, with the two ends of its
+  whole flat stretch. Every other one in range is given a distance.
+- A distance in range is given an f-number, unless at other settings that rounds to 0 or has over 18
+  digits before the point.
+- A distance, or an f-number at the metered settings, is worked out to 18 places, and then rounded to
+  the nearest, at just the place that Tolerance gives. That never takes it past a reading.
 - A printed distance is within half of its last place (before trailing zeros are dropped) of the one
   distance where the curve has that f-number. At 18 places, it's within 10⁻¹⁸. The curve is above the
   f-number at any distance nearer than that, and below it at any that's farther. At the printed
   distance itself, the curve's f-number may differ from the one that was asked for.
+- Settings are refused just when the readings lack one, and otherwise scale the curve by the formula
+  above. Settings that cancel out are the same as none.
+- At other settings, the exact f-number is rounded once, to the nearest at that same place. The one
+  exception is more light on a metered f-number below f/0.00000001, which NOTES.md explains.
+- More ISO or power never gives a lower f-number or mark, and stepping back never gives a higher one.
+- An f-number has a mark just when it's from 1 to 64, and no other mark in the list is nearer by
+  ratio. A tie goes to the higher.
+- On a card, each multiple of STEP that has a mark is on exactly one line, that mark's. Every distance
+  that a line covers gets its mark, no mark has two lines, and the nearest come first. A line's ends
+  are multiples of STEP, in the measured range.
 
 Two more are proved of single parts:
 - Given a number's sign, significant digits and exponent, it's read exactly, or is rejected for
   having more than 18 digits on one side of the point.
-- Reading a line, fitting the curve and answering a question always end, and never panic. That
-  leaves out running out of memory, or out of stack in the big-number library.
+- Reading a line, fitting the curve, and working out an f-number, a distance or a card always end,
+  and never panic. That leaves out running out of memory, or out of stack in the big-number library.
 
 The proofs take their definitions as given. The main ones for a reviewer to read are the slopes in
-src/pchip.stet (with the arithmetic in src/fraction.stet), `Cubic.hermite` in src/cubic.stet, and
-`printed_place` in src/rounded.stet.
+src/pchip.stet (with the arithmetic in src/fraction.stet), `Cubic.hermite` in src/cubic.stet,
+`printed_place` in src/rounded.stet, the spec functions in src/root.stet, and the lists of marks in
+src/marks.stet.
 
 ## What's only tested
 - That those definitions are the right ones. Answers are compared with worked examples, and with a
-  separate PCHIP in floats on generated readings.
+  separate PCHIP in floats on generated readings and settings.
+- Reading an ISO or a power, rejecting a second line for one, and naming one that's missing.
+- That the command's card is what `aperture --stops` prints at each multiple, and that any two
+  settings with the same product give the same answers, on generated readings.
+- Which numbers a refusal shows for a range of f-numbers, or for an f-number with no mark.
 - Splitting the file into lines and fields, finding a number's digits, and reading the command line.
   Generated files mix every line ending with comments, and each of their readings has to count.
 - Which lines are named when several readings share a distance, and that a bad line comes first.
 - That the command prints the answer that was proved: calling the right function, writing numbers,
   the messages and the exit codes. Overflow and indexes in that code are checked at run time.
 - Size: a script checks the answers for a million readings. Measured by hand, they take under a
-  second, and 120 to 140 MB.
+  second, and 120 to 140 MB. The tiniest STEP adds about 25 ms at most.
