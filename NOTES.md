@@ -1,12 +1,7 @@
 # Notes
 
 ## Open questions about the spec
-- **May `aperture` round once at the metered settings too?** It works an f-number out to 18 places,
-  upward, and then rounds that. The ticket on camera settings asks for one rounding, but also that
-  old answers stay, and that more light never gives a lower f-number. So the metered settings, and
-  any that cancel out, keep the old rounding, and more light never prints less than they do. That
-  last exception only shows below f/0.00000001. With `iso 999999`, `1 2e-18` and `2 1e-18`, distance
-  1.9 gives f/0.000000000000000002 at ISO 1000000 too, where one rounding would end in a 1.
+None.
 
 ## Rules that must always hold
 1. At a distance that I measured, and the settings that I metered at, I get the f-number that I
@@ -16,17 +11,19 @@
 3. Readings that contradict each other are rejected, and I'm told which two. Others are accepted.
 4. If an f-number suits a whole flat stretch, I'm told the stretch, and never one distance in it.
 5. A question outside what I measured is refused, however close it is. One inside it isn't, except
-   by rule 4, for having more than 18 decimal places, for a setting that the readings don't give, or
-   for an f-number that can't be printed or has no mark.
+   by rule 4, for having more than 18 decimal places, for a setting that the readings don't give, for
+   an f-number that can't be printed or has no mark, or for readings too far away to give in feet.
 6. When I'm given a distance for an f-number, it's the one distance where the curve has that
    f-number, rounded to the last place that's printed. So it's off by at most half of that place, or
-   by less than one if that's the 18th.
+   by less than one if that's the 18th and I didn't ask for feet.
 7. The card and `aperture --stops` always agree, at the same settings: each multiple of STEP that has
    a mark is on exactly one line, that mark's, and no line reaches outside what I measured.
 8. More ISO or power never gives me a lower f-number or mark.
 9. Settings that cancel out, such as double the ISO at half the power, change no answer.
 10. Rules 4 to 6 are judged exactly at the settings that I give, and a refusal never shows a range
     that includes what I asked.
+11. A place gets the same f-number, and the same mark, whether I give its distance in feet or in
+    metres.
 
 ## Other rules
 - The curve is of f-number against distance, both on plain scales.
@@ -46,6 +43,11 @@
   command line (exit code 2), whether or not it's in range.
 - A half is rounded upward. An answer is first worked out to 18 places, with a distance rounded down
   and an f-number up. At other settings than the metered ones, an f-number is rounded just once.
+  So is a distance in feet, which is the nearest even at the 18th place.
+- Settings that cancel out round as the metered ones do, and more light never prints less than they
+  do. That only overrides the single rounding below f/0.00000001. With `iso 999999`, `1 2e-18` and
+  `2 1e-18`, distance 1.9 gives f/0.000000000000000002 at ISO 1000000 too, where one rounding would
+  end in a 1.
 - The curve's f-number at a printed distance needn't be just the one that was asked for. With the
   readings `1 22` and `2 2`, f/12.009 is at 1.49955, which prints as 1.5, where the curve has f/12.
   In the same way, an f-number just off a flat stretch can be given that stretch's end.
@@ -53,7 +55,7 @@
 - A second `iso` or `power` line is a bad line even if it repeats the first.
 - If an option is given twice, the last one counts.
 - A mistake on the command line is reported first, then rejected readings, then a setting that the
-  readings don't give, and then any other refusal.
+  readings don't give, then readings too far away to give in feet, and then any other refusal.
 - A refusal's range of f-numbers is rounded inward, to an answer's places, so `distance` takes both
   ends as in range. If the range is too narrow for that, it gets 18 places. If it's still too narrow,
   both ends are shown as one number, on the far side of the range from what was asked.
@@ -61,3 +63,9 @@
   or farthest reading can be just outside the range that `distance` takes.
 - An f-number that has no mark is shown rounded away from the marks.
 - 0 is a multiple of every STEP, so a card has it if it was measured.
+- A distance or a STEP in feet may have all 18 decimal places, though in metres that takes 22. It's
+  never rounded, and a refusal repeats it as it was asked.
+- A refusal's measured range in feet is rounded inward, so `aperture` takes both ends. A flat
+  stretch's ends are rounded to the nearest, as `distance` rounds.
+- So the distance in feet for the nearest or farthest reading can be just outside the range that
+  `aperture` takes. With `1 22` and `1.5 16`, f/22 is at 3.2808, and the range starts at 3.2809.
