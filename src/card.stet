@@ -5,6 +5,7 @@ import ./curve { Curve, Distance }
 import ./exposure { Gain }
 import ./marks { Mark, Position, Stops }
 import ./number { Number }
+import ./ticks
 
 // The card covers the whole multiples of this distance.
 pub type Spacing = Number where it > 0
@@ -139,8 +140,11 @@ fn position_at(fitted: Curve, gain: Gain, stops: Stops, distance: Number) -> Pos
   proved require is_in_range(fitted, distance)
 
   claim never panics except ["deep recursion"]
-  claim result == marks.position_of(fitted.exact_aperture_at(distance, gain), stops)
+  claim result == marks.position_of(fitted.exact_aperture_at(ticks.of(distance), gain), stops)
 
-  aperture = fitted.exact_aperture_at(distance, gain) catch _ { panic("the distance is in range") }
+  aperture = fitted.exact_aperture_at(ticks.of(distance), gain) catch _ {
+    panic("the distance is in range")
+  }
+
   marks.position_of(aperture, stops)
 }

@@ -1,7 +1,7 @@
 const step = Step { width: 4, fall: 64 }
 
 fn falls(near: Tangent, far: Tangent) -> List<i128> {
-  [0, 1, 2, 3, 4].map(offset => Cubic { step, near, far }.fall_at(Length(offset)))
+  [0, 1, 2, 3, 4].map(offset => Cubic { step, near, far }.fall_at(ticks.of(offset)))
 }
 
 test "tangents equal to the fall give a straight line" {
@@ -19,6 +19,6 @@ test "the steepest tangents still don't turn back" {
 test "the largest numbers don't overflow" {
   most = one * one - 2
   cubic = Cubic { step: Step { width: most, fall: most }, near: 3 * most, far: 3 * most }
-  expect cubic.fall_at(most / 2) == most / 2
-  expect cubic.fall_at(most) == most
+  expect cubic.fall_at(ticks.of(most / 2)) == most / 2
+  expect cubic.fall_at(ticks.of(most)) == most
 }

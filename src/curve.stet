@@ -8,12 +8,16 @@ import ./number { Number }
 import ./pchip
 import ./root { Root }
 import ./slopes
+import ./ticks { Tape, Ticks }
 
 pub type Distance = Number where it >= 0
 pub type Aperture = Number where it > 0
 
 // `line` says where the reading was written, so that a message can name it.
 pub data Reading { line: Int, distance: Distance, aperture: Aperture }
+
+// The reading's distance, in ticks.
+pub spec fn Reading.spot(self) -> Int { Tape.as_read.ticks(@distance) }
 
 pub type Curve { pub readonly readings: List<Reading> }
   claim @readings.size >= 2
@@ -163,6 +167,17 @@ pub fn Curve.farthest(self) -> Reading {
   @readings[@readings.size - 1]
 }
 
+pub spec fn Curve.is_in_range(self, spot: Int) -> Bool {
+  @nearest().spot() <= spot <= @farthest().spot()
+}
+
+fn Curve.holds(self, spot: Ticks) -> Bool {
+  claim result == @is_in_range(spot.value())
+
+  ticks.of(@nearest().distance).compare(spot) <= 0
+    and ticks.of(@farthest().distance).compare(spot) >= 0
+}
+
 // Returns the step from the reading at index `at` to the next one.
 fn Curve.step(self, at: Int) -> Step {
   require 0 <= at < @readings.size - 1
@@ -190,116 +205,118 @@ fn Curve.cubic(self, at: Int) -> Cubic {
   slopes.cubic_across(@step(at), before, after)
 }
 
-// How far a cubic that starts at `near` is above `aperture` at `distance`, at the new settings and
+// How far a cubic that starts at `near` is above `aperture` at `spot`, at the new settings and
 // with no rounding. It compares their squares, with no division, so only its sign means much.
-spec fn excess(near: Reading, piece: Cubic, distance: Int, aperture: Int, gain: Gain) -> Int {
-  root.excess(piece.square_at(near.aperture, distance - near.distance, gain), aperture)
+spec fn excess(near: Reading, piece: Cubic, spot: Int, aperture: Int, gain: Gain) -> Int {
+  root.excess(piece.square_at(near.aperture, spot - near.spot(), gain), aperture)
 }
 
-spec fn Curve.is_in_step(self, at: Int, distance: Int) -> Bool {
-  0 <= at < @readings.size - 1 and @readings[at].distance <= distance <= @readings[at + 1].distance
+spec fn Curve.is_in_step(self, at: Int, spot: Int) -> Bool {
+  0 <= at < @readings.size - 1 and @readings[at].spot() <= spot <= @readings[at + 1].spot()
 }
 
 // These compare the exact curve with an f-number, at a distance in the measured range.
-pub spec fn Curve.is_above(self, distance: Int, aperture: Int, gain: Gain) -> Bool {
+pub spec fn Curve.is_above(self, spot: Int, aperture: Int, gain: Gain) -> Bool {
   every at in 0..@readings.size - 1 {
-    if @is_in_step(at, distance) and @cubic(at) returns piece {
-      excess(@readings[at], piece, distance, aperture, gain) > 0
+    if @is_in_step(at, spot) and @cubic(at) returns piece {
+      excess(@readings[at], piece, spot, aperture, gain) > 0
     }
   }
 }
 
-pub spec fn Curve.is_below(self, distance: Int, aperture: Int, gain: Gain) -> Bool {
+pub spec fn Curve.is_below(self, spot: Int, aperture: Int, gain: Gain) -> Bool {
   every at in 0..@readings.size - 1 {
-    if @is_in_step(at, distance) and @cubic(at) returns piece {
-      excess(@readings[at], piece, distance, aperture, gain) < 0
+    if @is_in_step(at, spot) and @cubic(at) returns piece {
+      excess(@readings[at], piece, spot, aperture, gain) < 0
     }
   }
 }
 
-pub fn Curve.aperture_at(self, distance: Number) -> Aperture {
+pub fn Curve.aperture_at(self, spot: Ticks) -> Aperture {
   // It answers just when there's a reading on each side, or at that very distance.
   claim succeeds
-    == (@readings.any(reading => reading.distance <= distance)
-      and @readings.any(reading => reading.distance >= distance))
+    == (@readings.any(reading => reading.spot() <= spot.value())
+      and @readings.any(reading => reading.spot() >= spot.value()))
   claim if fails { fails Refusal.out_of_range }
 
   // The curve passes through every reading, and overshoots none.
   claim if succeeds {
     every reading in @readings {
-      (if reading.distance <= distance { result <= reading.aperture })
-        and (if reading.distance >= distance { result >= reading.aperture })
+      (if reading.spot() <= spot.value() { result <= reading.aperture })
+        and (if reading.spot() >= spot.value() { result >= reading.aperture })
     }
   }
 
   // Between two readings, it follows their cubic.
   claim if succeeds {
     every at in 0..@readings.size - 1 {
-      if @readings[at].distance <= distance <= @readings[at + 1].distance {
+      if @readings[at].spot() <= spot.value() <= @readings[at + 1].spot() {
         result
-          == @readings[at].aperture - @cubic(at).rounded_hermite(distance - @readings[at].distance)
+          == @readings[at].aperture
+            - @cubic(at).rounded_hermite(spot.value() - @readings[at].spot())
       }
     }
   }
 
-  if not @nearest().distance <= distance <= @farthest().distance { fail Refusal.out_of_range }
+  if not @holds(spot) { fail Refusal.out_of_range }
 
-  at = @step_holding(distance)
+  at = @step_holding(spot)
   near = @readings[at]
-  near.aperture - @cubic(at).fall_at(distance - near.distance)
+  near.aperture - @cubic(at).fall_at(spot.sub(ticks.of(near.distance)))
 }
 
 // Returns the f-number at the new settings, with no rounding.
-pub fn Curve.exact_aperture_at(self, distance: Number, gain: Gain) -> Root {
-  claim succeeds == (@nearest().distance <= distance <= @farthest().distance)
+pub fn Curve.exact_aperture_at(self, spot: Ticks, gain: Gain) -> Root {
+  claim succeeds == @is_in_range(spot.value())
   claim if fails { fails Refusal.out_of_range }
   claim if succeeds {
-    step = @step_holding(distance)
+    step = @step_holding(spot)
     start = @readings[step]
-    result.square() == @cubic(step).square_at(start.aperture, distance - start.distance, gain)
+    result.square() == @cubic(step).square_at(start.aperture, spot.value() - start.spot(), gain)
   }
 
-  if not @nearest().distance <= distance <= @farthest().distance { fail Refusal.out_of_range }
+  if not @holds(spot) { fail Refusal.out_of_range }
 
-  at = @step_holding(distance)
+  at = @step_holding(spot)
   near = @readings[at]
-  @cubic(at).exact_at(near.aperture, distance - near.distance, gain)
+  @cubic(at).exact_at(near.aperture, spot.sub(ticks.of(near.distance)), gain)
 }
 
-fn Curve.step_holding(self, distance: Number) -> Int {
-  require @nearest().distance <= distance <= @farthest().distance
+fn Curve.step_holding(self, spot: Ticks) -> Int {
+  proved require @is_in_range(spot.value())
 
   claim 0 <= result < @readings.size - 1
-  claim @readings[result].distance <= distance <= @readings[result + 1].distance
-  claim result == 0 or @readings[result].distance < distance
+  claim @readings[result].spot() <= spot.value() <= @readings[result + 1].spot()
+  claim result == 0 or @readings[result].spot() < spot.value()
 
+  distance = Tape.as_read.rounded_up(spot, 1)
   @readings[1..].partition_point(reading => reading.distance < distance)
 }
 
-// As far as this reading shows, `distance` could be the one distance that suits `aperture`.
-spec fn is_on_right_side(reading: Reading, aperture: Int, gain: Gain, distance: Int) -> Bool {
-  (if reading.excess(aperture, gain) == 0 { distance == reading.distance })
-    and (if reading.excess(aperture, gain) > 0 { distance >= reading.distance })
-    and (if reading.excess(aperture, gain) < 0 { distance < reading.distance })
+// As far as this reading shows, `spot` could be the one distance that suits `aperture`.
+spec fn is_on_right_side(reading: Reading, aperture: Int, gain: Gain, spot: Int) -> Bool {
+  (if reading.excess(aperture, gain) == 0 { spot == reading.spot() })
+    and (if reading.excess(aperture, gain) > 0 { spot >= reading.spot() })
+    and (if reading.excess(aperture, gain) < 0 { spot < reading.spot() })
 }
 
 // `aperture` is an f-number at the new settings.
-pub fn Curve.distance_for(self, aperture: Number, gain: Gain = as_metered) -> Distance {
+pub fn Curve.distance_for(self, aperture: Number, gain: Gain = as_metered) -> Ticks {
   claim (fails Refusal.out_of_range) == @is_beyond_readings(aperture, gain)
   claim if fails Refusal.flat_stretch(near, far) { @is_whole_stretch(aperture, gain, near, far) }
 
   // An answer is never one of two distances at which this f-number was measured.
   claim if succeeds {
-    every reading in @readings { is_on_right_side(reading, aperture, gain, result) }
+    every reading in @readings { is_on_right_side(reading, aperture, gain, result.value()) }
   }
 
   // Between two readings, the exact curve has the f-number at the answer, or passes it before the
-  // next unit of distance.
+  // next tick.
   claim if succeeds {
     every at in 0..@readings.size - 1 {
       if @readings[at].excess(aperture, gain) > 0 > @readings[at + 1].excess(aperture, gain) {
-        excess(@readings[at], @cubic(at), result, aperture, gain) >= 0
-          and excess(@readings[at], @cubic(at), result + 1, aperture, gain) < 0
+        excess(@readings[at], @cubic(at), result.value(), aperture, gain) >= 0
+          and excess(@readings[at], @cubic(at), result.value() + 1, aperture, gain) < 0
       }
     }
   }
@@ -316,9 +333,9 @@ pub fn Curve.distance_for(self, aperture: Number, gain: Gain = as_metered) -> Di
     0 => {
       near = @readings[start - 1]
       proof cubic.ends_at_readings(@cubic(start - 1), near.aperture, aperture, gain)
-      near.distance + @cubic(start - 1).offset_for(near.aperture, aperture, gain)
+      ticks.of(near.distance).add(@cubic(start - 1).offset_for(near.aperture, aperture, gain))
     }
-    1 => @readings[start].distance
+    1 => ticks.of(@readings[start].distance)
     else => fail Refusal.flat_stretch(@readings[start], @readings[end - 1])
   }
 }

@@ -12,6 +12,7 @@ import ./messages
 import ./number { Number }
 import ./readings_file { BadLine }
 import ./rounded { Unprintable }
+import ./ticks
 
 // Converts between distance and aperture, along a curve through flash meter readings.
 data Options {
@@ -86,7 +87,7 @@ fn load(options: Options) -> (Curve, Gain) {
 }
 
 fn aperture_text(fitted: Curve, gain: Gain, distance: Number) -> Text {
-  aperture = rounded.aperture_with_gain(fitted, distance, gain) catch e {
+  aperture = rounded.aperture_with_gain(fitted, ticks.of(distance), gain) catch e {
     match e {
       Refusal(_) => fail failure(:refused, messages.distance_refusal(fitted, distance))
       Unprintable(reason) => fail failure(:refused, messages.unprintable(reason))
@@ -97,7 +98,7 @@ fn aperture_text(fitted: Curve, gain: Gain, distance: Number) -> Text {
 }
 
 fn mark_text(fitted: Curve, gain: Gain, stops: Stops, distance: Number) -> Text {
-  aperture = fitted.exact_aperture_at(distance, gain) catch _ {
+  aperture = fitted.exact_aperture_at(ticks.of(distance), gain) catch _ {
     fail failure(:refused, messages.distance_refusal(fitted, distance))
   }
 

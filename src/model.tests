@@ -6,6 +6,7 @@ import ./curve { Curve, Reading }
 import ./exposure { Iso, PowerDivisor }
 import ./main
 import ./number
+import ./ticks
 
 fn sign(value: F64) -> Int {
   if value > 0.0 { 1 } else if value < 0.0 { -1 } else { 0 }
@@ -88,8 +89,9 @@ test "the curve is PCHIP's, before rounding" (
   }))
 
   x = pick(xs, interval, share)
-  expect (float(number.text(fitted.aperture_at(number.read("{x}")))) - pchip(xs, ys, x)).abs()
-    < 1e-10
+  expect (
+    float(number.text(fitted.aperture_at(ticks.of(number.read("{x}"))))) - pchip(xs, ys, x)
+  ).abs() < 1e-10
 }
 
 // Half of the coarsest place that's printed, and a little for the model's own rounding.

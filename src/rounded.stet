@@ -9,6 +9,7 @@ import ./curve { Curve, Refusal }
 import ./exposure { Gain, as_metered }
 import ./number { Number, one }
 import ./root { Root }
+import ./ticks { Tape, Ticks }
 
 // The value of a decimal place, such as 0.001.
 type Place = Number where 1 <= it <= one / 1000
@@ -42,41 +43,41 @@ pub spec fn is_rounded(rounded: Int, value: Int, place: Int) -> Bool {
   place > 0 and rounded % place == 0 and -place < 2 * (rounded - value) <= place
 }
 
-pub fn aperture_at(fitted: Curve, distance: Number) -> i128 {
+pub fn aperture_at(fitted: Curve, spot: Ticks) -> i128 {
   claim never panics except ["deep recursion"]
   claim terminates
-  claim succeeds == (fitted.aperture_at(distance) succeeds)
+  claim succeeds == (fitted.aperture_at(spot) succeeds)
   claim if fails { fails Refusal.out_of_range }
 
   spec place = printed_place(fitted.readings.map(reading => reading.aperture))
-  claim if succeeds { is_rounded(result, fitted.aperture_at(distance), place) }
-  claim if succeeds { (result - fitted.aperture_at(distance)).abs() <= one / 2000 }
+  claim if succeeds { is_rounded(result, fitted.aperture_at(spot), place) }
+  claim if succeeds { (result - fitted.aperture_at(spot)).abs() <= one / 2000 }
   claim if succeeds {
     every reading in fitted.readings {
-      (if reading.distance <= distance { result <= reading.aperture })
-        and (if reading.distance >= distance { result >= reading.aperture })
+      (if reading.spot() <= spot.value() { result <= reading.aperture })
+        and (if reading.spot() >= spot.value() { result >= reading.aperture })
     }
   }
 
-  round(fitted.aperture_at(distance), last_place(fitted.readings.map(reading => reading.aperture)))
+  round(fitted.aperture_at(spot), last_place(fitted.readings.map(reading => reading.aperture)))
 }
 
 pub type Unprintable = rounds_to_zero | too_large
 
 // Returns the f-number to print at the new settings.
-pub fn aperture_with_gain(fitted: Curve, distance: Number, gain: Gain) -> i128 {
+pub fn aperture_with_gain(fitted: Curve, spot: Ticks, gain: Gain) -> i128 {
   claim never panics except ["deep recursion"]
   claim terminates
-  claim (fails Refusal.out_of_range) == (aperture_at(fitted, distance) fails)
+  claim (fails Refusal.out_of_range) == (aperture_at(fitted, spot) fails)
   claim if succeeds { 0 < result < one * one }
-  claim if fitted.exact_aperture_at(distance, gain) returns exact {
+  claim if fitted.exact_aperture_at(spot, gain) returns exact {
     nearest = exact.rounded(aperture_place(fitted)).value()
     if gain.top == gain.bottom {
-      succeeds and result == aperture_at(fitted, distance)
+      succeeds and result == aperture_at(fitted, spot)
     } else if nearest >= one * one {
       fails Unprintable.too_large
     } else if gain.top > gain.bottom {
-      succeeds and result == max(nearest, aperture_at(fitted, distance))
+      succeeds and result == max(nearest, aperture_at(fitted, spot))
     } else if nearest == 0 {
       fails Unprintable.rounds_to_zero
     } else {
@@ -84,10 +85,10 @@ pub fn aperture_with_gain(fitted: Curve, distance: Number, gain: Gain) -> i128 {
     }
   }
 
-  metered = aperture_at(fitted, distance)
+  metered = aperture_at(fitted, spot)
   if gain.top == gain.bottom { return metered }
 
-  nearest = fitted.exact_aperture_at(distance, gain).rounded(aperture_place(fitted))
+  nearest = fitted.exact_aperture_at(spot, gain).rounded(aperture_place(fitted))
   units = nearest.to_i128() else fail Unprintable.too_large
   if units >= one * one { fail Unprintable.too_large }
 
@@ -109,11 +110,11 @@ pub fn distance_for(fitted: Curve, aperture: Number, gain: Gain = as_metered) ->
 
   spec place = printed_place(fitted.readings.map(reading => reading.distance))
   claim if succeeds {
-    is_rounded(result, fitted.distance_for(aperture, gain), place)
+    is_rounded(result, fitted.distance_for(aperture, gain).value() / Tape.as_read.size, place)
   }
 
   claim if succeeds {
-    (result - fitted.distance_for(aperture, gain)).abs() <= one / 2000
+    (result - fitted.distance_for(aperture, gain).value() / Tape.as_read.size).abs() <= one / 2000
   }
 
   claim if succeeds {
@@ -124,7 +125,7 @@ pub fn distance_for(fitted: Curve, aperture: Number, gain: Gain = as_metered) ->
   }
 
   round(
-    fitted.distance_for(aperture, gain),
+    Tape.as_read.rounded_down(fitted.distance_for(aperture, gain), 1),
     last_place(fitted.readings.map(reading => reading.distance)),
   )
 }

@@ -8,7 +8,7 @@ fn fit(lines: [Str]) -> Curve {
 }
 
 fn aperture_text(lines: [Str], distance: Str) -> Text {
-  number.text(aperture_at(fit(lines), number.read(distance)))
+  number.text(aperture_at(fit(lines), ticks.of(number.read(distance))))
 }
 
 fn distance_text(lines: [Str], aperture: Str) -> Text {
@@ -58,7 +58,7 @@ test "at 18 places, a distance is rounded down" {
 }
 
 fn gained_text(lines: [Str], distance: Str, top: Factor, bottom: Factor) -> Text {
-  number.text(aperture_with_gain(fit(lines), number.read(distance), Gain { top, bottom }))
+  number.text(aperture_with_gain(fit(lines), ticks.of(number.read(distance)), Gain { top, bottom }))
 }
 
 test "at new settings, an f-number is rounded once, to the same places" {

@@ -17,10 +17,10 @@ pub proof fn never_rises_at_any_gain(
   claim position_at(fitted, more, stops, near).rank()
     >= position_at(fitted, less, stops, far).rank()
 
-  curve.exact_never_rises(fitted, near, far, more, less)
+  curve.exact_never_rises(fitted, ticks.of(near), ticks.of(far), more, less)
   marks.keeps_order(
-    fitted.exact_aperture_at(far, less),
-    fitted.exact_aperture_at(near, more),
+    fitted.exact_aperture_at(ticks.of(far), less),
+    fitted.exact_aperture_at(ticks.of(near), more),
     stops,
   )
 }

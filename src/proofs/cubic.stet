@@ -57,7 +57,7 @@ proof fn bezier_grows(first: Int, second: Int, fall: Int, width: Int, a: Int, b:
 }
 
 pub proof fn never_turns_back(cubic: Cubic, a: Int, b: Int) {
-  require 0 <= a <= b <= cubic.step.width
+  require 0 <= a <= b <= cubic.span()
 
   claim 0 <= cubic.hermite(a) <= cubic.hermite(b)
   claim 0 <= cubic.rounded_hermite(a) <= cubic.rounded_hermite(b)
@@ -65,20 +65,20 @@ pub proof fn never_turns_back(cubic: Cubic, a: Int, b: Int) {
   // Nor is it level along any part of a step that falls.
   claim if cubic.step.fall > 0 and a < b { cubic.hermite(a) < cubic.hermite(b) }
 
-  width = cubic.step.width
+  width = cubic.span()
   bezier_grows(cubic.near, 3 * cubic.step.fall - cubic.far, cubic.step.fall, width, 0, a)
   bezier_grows(cubic.near, 3 * cubic.step.fall - cubic.far, cubic.step.fall, width, a, b)
 }
 
 pub proof fn stays_within_step(cubic: Cubic, offset: Int) {
-  require 0 <= offset <= cubic.step.width
+  require 0 <= offset <= cubic.span()
 
   claim cubic.hermite(offset) >= 0
   claim 0 <= cubic.rounded_hermite(offset) <= cubic.step.fall
   claim cubic.rounded_hermite(0) == 0
-  claim cubic.rounded_hermite(cubic.step.width) == cubic.step.fall
+  claim cubic.rounded_hermite(cubic.span()) == cubic.step.fall
 
-  width = cubic.step.width
+  width = cubic.span()
   never_turns_back(cubic, offset, width)
 }
 
@@ -86,7 +86,7 @@ pub proof fn stays_within_step(cubic: Cubic, offset: Int) {
 pub proof fn ends_at_readings(cubic: Cubic, start: Int, aperture: Int, gain: Gain) {
   claim root.excess(cubic.square_at(start, 0, gain), aperture).sign()
     == root.excess(root.square_of(start, 1, gain), aperture).sign()
-  claim root.excess(cubic.square_at(start, cubic.step.width, gain), aperture).sign()
+  claim root.excess(cubic.square_at(start, cubic.span(), gain), aperture).sign()
     == root.excess(root.square_of(start - cubic.step.fall, 1, gain), aperture).sign()
 
   root.scale_cancels(start, cubic.scale(), gain, aperture)
@@ -101,7 +101,7 @@ pub proof fn falls_at_any_gain(
   aperture: Int,
   gain: Gain,
 ) {
-  require 0 <= a <= b <= cubic.step.width, start >= cubic.step.fall
+  require 0 <= a <= b <= cubic.span(), start >= cubic.step.fall
 
   spec near = root.excess(cubic.square_at(start, a, gain), aperture)
   spec far = root.excess(cubic.square_at(start, b, gain), aperture)
@@ -110,8 +110,8 @@ pub proof fn falls_at_any_gain(
   claim if cubic.step.fall > 0 and a < b and near <= 0 { far < 0 }
 
   never_turns_back(cubic, a, b)
-  never_turns_back(cubic, b, cubic.step.width)
-  prove cubic.hermite(cubic.step.width) == cubic.step.fall * cubic.scale()
+  never_turns_back(cubic, b, cubic.span())
+  prove cubic.hermite(cubic.span()) == cubic.step.fall * cubic.scale()
   top = start * cubic.scale()
   root.excess_grows(top - cubic.hermite(b), top - cubic.hermite(a), cubic.scale(), gain, aperture)
 }

@@ -1,15 +1,17 @@
 // Rules that compare two of the curve's answers.
 part of curve
 
-pub proof fn never_rises(curve: Curve, near: Number, far: Number) {
-  require curve.nearest().distance <= near <= far <= curve.farthest().distance
+pub proof fn never_rises(curve: Curve, near: Ticks, far: Ticks) {
+  require curve.is_in_range(near.value()),
+    curve.is_in_range(far.value()),
+    near.value() <= far.value()
 
   claim curve.aperture_at(near) >= curve.aperture_at(far)
 
   at = curve.step_holding(near)
-  start = curve.readings[at].distance
-  if far <= curve.readings[at + 1].distance {
-    cubic.never_turns_back(curve.cubic(at), near - start, far - start)
+  start = curve.readings[at].spot()
+  if far.value() <= curve.readings[at + 1].spot() {
+    cubic.never_turns_back(curve.cubic(at), near.value() - start, far.value() - start)
   }
 }
 
@@ -19,7 +21,7 @@ spec fn height(start: Int, piece: Cubic, offset: Int) -> Fraction {
 }
 
 proof fn height_is_within_step(start: Int, piece: Cubic, offset: Int) {
-  require 0 <= offset <= piece.step.width, start >= piece.step.fall
+  require 0 <= offset <= piece.span(), start >= piece.step.fall
 
   spec exact = height(start, piece, offset)
   spec rounded_up = start - piece.rounded_hermite(offset)
@@ -27,12 +29,14 @@ proof fn height_is_within_step(start: Int, piece: Cubic, offset: Int) {
   claim whole(start - piece.step.fall).is_at_most(exact) and exact.is_at_most(whole(start))
   claim whole(rounded_up - 1).is_at_most(exact) and exact.is_at_most(whole(rounded_up))
 
-  cubic.never_turns_back(piece, offset, piece.step.width)
+  cubic.never_turns_back(piece, offset, piece.span())
 }
 
 // Neither stepping back nor less light raises the exact f-number.
-pub proof fn exact_never_rises(curve: Curve, near: Number, far: Number, more: Gain, less: Gain) {
-  require curve.nearest().distance <= near <= far <= curve.farthest().distance
+pub proof fn exact_never_rises(curve: Curve, near: Ticks, far: Ticks, more: Gain, less: Gain) {
+  require curve.is_in_range(near.value()),
+    curve.is_in_range(far.value()),
+    near.value() <= far.value()
   require less.is_at_most(more)
 
   claim curve.exact_aperture_at(far, less)
@@ -43,16 +47,16 @@ pub proof fn exact_never_rises(curve: Curve, near: Number, far: Number, more: Ga
   far_at = curve.step_holding(far)
   near_start = curve.readings[near_at]
   far_start = curve.readings[far_at]
-  high = height(near_start.aperture, curve.cubic(near_at), near - near_start.distance)
-  low = height(far_start.aperture, curve.cubic(far_at), far - far_start.distance)
-  height_is_within_step(near_start.aperture, curve.cubic(near_at), near - near_start.distance)
-  height_is_within_step(far_start.aperture, curve.cubic(far_at), far - far_start.distance)
+  high = height(near_start.aperture, curve.cubic(near_at), near.value() - near_start.spot())
+  low = height(far_start.aperture, curve.cubic(far_at), far.value() - far_start.spot())
+  height_is_within_step(near_start.aperture, curve.cubic(near_at), near.value() - near_start.spot())
+  height_is_within_step(far_start.aperture, curve.cubic(far_at), far.value() - far_start.spot())
   prove near_at <= far_at
   if near_at == far_at {
     cubic.never_turns_back(
       curve.cubic(near_at),
-      near - near_start.distance,
-      far - near_start.distance,
+      near.value() - near_start.spot(),
+      far.value() - near_start.spot(),
     )
     mul_monotonic(low.top, high.top, low.bottom)
   } else {
@@ -65,34 +69,34 @@ pub proof fn exact_never_rises(curve: Curve, near: Number, far: Number, more: Ga
 }
 
 // Less light gives no more than the metered f-number that was rounded up to a unit.
-pub proof fn less_light_is_below_metered(curve: Curve, distance: Number, gain: Gain) {
-  require curve.nearest().distance <= distance <= curve.farthest().distance
+pub proof fn less_light_is_below_metered(curve: Curve, spot: Ticks, gain: Gain) {
+  require curve.is_in_range(spot.value())
   require gain.top <= gain.bottom
 
-  claim curve.exact_aperture_at(distance, gain)
+  claim curve.exact_aperture_at(spot, gain)
     .square()
-    .is_at_most(root.square_of(curve.aperture_at(distance), 1, as_metered))
+    .is_at_most(root.square_of(curve.aperture_at(spot), 1, as_metered))
 
-  at = curve.step_holding(distance)
+  at = curve.step_holding(spot)
   start = curve.readings[at]
-  height_is_within_step(start.aperture, curve.cubic(at), distance - start.distance)
-  exact = height(start.aperture, curve.cubic(at), distance - start.distance)
-  root.square_grows(exact, whole(curve.aperture_at(distance)), gain, as_metered)
+  height_is_within_step(start.aperture, curve.cubic(at), spot.value() - start.spot())
+  exact = height(start.aperture, curve.cubic(at), spot.value() - start.spot())
+  root.square_grows(exact, whole(curve.aperture_at(spot)), gain, as_metered)
 }
 
 // From f/0.00000001 up, even the least gain makes up for that rounding.
-pub proof fn more_light_is_above_metered(curve: Curve, distance: Number, gain: Gain) {
-  require curve.nearest().distance <= distance <= curve.farthest().distance
-  require gain.top > gain.bottom, curve.aperture_at(distance) >= number.one / 100_000_000
+pub proof fn more_light_is_above_metered(curve: Curve, spot: Ticks, gain: Gain) {
+  require curve.is_in_range(spot.value())
+  require gain.top > gain.bottom, curve.aperture_at(spot) >= number.one / 100_000_000
 
-  claim root.square_of(curve.aperture_at(distance), 1, as_metered)
-    .is_at_most(curve.exact_aperture_at(distance, gain).square())
+  claim root.square_of(curve.aperture_at(spot), 1, as_metered)
+    .is_at_most(curve.exact_aperture_at(spot, gain).square())
 
-  at = curve.step_holding(distance)
+  at = curve.step_holding(spot)
   start = curve.readings[at]
-  height_is_within_step(start.aperture, curve.cubic(at), distance - start.distance)
-  exact = height(start.aperture, curve.cubic(at), distance - start.distance)
-  metered = curve.aperture_at(distance)
+  height_is_within_step(start.aperture, curve.cubic(at), spot.value() - start.spot())
+  exact = height(start.aperture, curve.cubic(at), spot.value() - start.spot())
+  metered = curve.aperture_at(spot)
   root.square_grows(whole(metered - 1), exact, gain, gain)
   least_gain_adds_a_unit(metered, gain)
   fraction.order_is_transitive(
@@ -109,31 +113,27 @@ proof fn least_gain_adds_a_unit(metered: Int, gain: Gain) {
 }
 
 // An f-number that's answered suits no other distance.
-pub proof fn crosses_once(curve: Curve, aperture: Number, gain: Gain, distance: Number) {
+pub proof fn crosses_once(curve: Curve, aperture: Number, gain: Gain, spot: Int) {
   require curve.distance_for(aperture, gain) succeeds
 
-  claim if distance < curve.distance_for(aperture, gain) {
-    curve.is_above(distance, aperture, gain)
+  claim if spot < curve.distance_for(aperture, gain).value() {
+    curve.is_above(spot, aperture, gain)
   }
 
-  claim if distance > curve.distance_for(aperture, gain) {
-    curve.is_below(distance, aperture, gain)
+  claim if spot > curve.distance_for(aperture, gain).value() {
+    curve.is_below(spot, aperture, gain)
   }
 
-  answer = curve.distance_for(aperture, gain)
+  answer = curve.distance_for(aperture, gain).value()
   prove every at in 0..curve.readings.size - 1 {
-    if curve.is_in_step(at, distance) and curve.cubic(at) returns piece {
-      (if distance < answer {
-        excess(curve.readings[at], piece, distance, aperture, gain) > 0
-      })
-        and (if distance > answer {
-          excess(curve.readings[at], piece, distance, aperture, gain) < 0
-        })
+    if curve.is_in_step(at, spot) and curve.cubic(at) returns piece {
+      (if spot < answer { excess(curve.readings[at], piece, spot, aperture, gain) > 0 })
+        and (if spot > answer { excess(curve.readings[at], piece, spot, aperture, gain) < 0 })
     }
   } by {
-    if curve.is_in_step(at, distance) and curve.cubic(at) returns piece {
+    if curve.is_in_step(at, spot) and curve.cubic(at) returns piece {
       near = curve.readings[at]
-      crosses_once_in_step(near, curve.readings[at + 1], piece, aperture, gain, answer, distance)
+      crosses_once_in_step(near, curve.readings[at + 1], piece, aperture, gain, answer, spot)
     }
   }
 }
@@ -145,11 +145,11 @@ proof fn crosses_once_in_step(
   aperture: Int,
   gain: Gain,
   answer: Int,
-  distance: Int,
+  spot: Int,
 ) {
-  require piece.step.width == far.distance - near.distance
+  require piece.span() == far.spot() - near.spot()
   require piece.step.fall == near.aperture - far.aperture
-  require near.distance <= distance <= far.distance
+  require near.spot() <= spot <= far.spot()
 
   // These are what `distance_for` claims of its answer.
   require is_on_right_side(near, aperture, gain, answer),
@@ -159,25 +159,18 @@ proof fn crosses_once_in_step(
       and excess(near, piece, answer + 1, aperture, gain) < 0
   }
 
-  claim if distance < answer { excess(near, piece, distance, aperture, gain) > 0 }
-  claim if distance > answer { excess(near, piece, distance, aperture, gain) < 0 }
+  claim if spot < answer { excess(near, piece, spot, aperture, gain) > 0 }
+  claim if spot > answer { excess(near, piece, spot, aperture, gain) < 0 }
 
-  offset = distance - near.distance
+  offset = spot - near.spot()
   cubic.ends_at_readings(piece, near.aperture, aperture, gain)
   if not near.excess(aperture, gain) > 0 > far.excess(aperture, gain) {
     cubic.falls_at_any_gain(piece, near.aperture, 0, offset, aperture, gain)
-    cubic.falls_at_any_gain(piece, near.aperture, offset, piece.step.width, aperture, gain)
-  } else if distance < answer {
-    cubic.falls_at_any_gain(piece, near.aperture, offset, answer - near.distance, aperture, gain)
-  } else if distance > answer {
-    cubic.falls_at_any_gain(
-      piece,
-      near.aperture,
-      answer + 1 - near.distance,
-      offset,
-      aperture,
-      gain,
-    )
+    cubic.falls_at_any_gain(piece, near.aperture, offset, piece.span(), aperture, gain)
+  } else if spot < answer {
+    cubic.falls_at_any_gain(piece, near.aperture, offset, answer - near.spot(), aperture, gain)
+  } else if spot > answer {
+    cubic.falls_at_any_gain(piece, near.aperture, answer + 1 - near.spot(), offset, aperture, gain)
   }
 }
 

@@ -13,8 +13,10 @@ proof fn rounding_keeps_order(
   claim rounded_low <= rounded_high
 }
 
-pub proof fn never_rises(fitted: Curve, near: Number, far: Number) {
-  require fitted.nearest().distance <= near <= far <= fitted.farthest().distance
+pub proof fn never_rises(fitted: Curve, near: Ticks, far: Ticks) {
+  require fitted.is_in_range(near.value()),
+    fitted.is_in_range(far.value()),
+    near.value() <= far.value()
 
   claim aperture_at(fitted, near) >= aperture_at(fitted, far)
 
@@ -30,77 +32,76 @@ pub proof fn never_rises(fitted: Curve, near: Number, far: Number) {
   )
 }
 
-proof fn metered_is_nearest(fitted: Curve, distance: Number) {
-  require fitted.nearest().distance <= distance <= fitted.farthest().distance
+proof fn metered_is_nearest(fitted: Curve, spot: Ticks) {
+  require fitted.is_in_range(spot.value())
 
   claim root.is_nearest(
-    aperture_at(fitted, distance),
-    root.square_of(fitted.aperture_at(distance), 1, as_metered),
+    aperture_at(fitted, spot),
+    root.square_of(fitted.aperture_at(spot), 1, as_metered),
     aperture_place(fitted),
   )
 
   root.whole_root_reaches(
-    fitted.aperture_at(distance),
-    2 * aperture_at(fitted, distance) - aperture_place(fitted),
+    fitted.aperture_at(spot),
+    2 * aperture_at(fitted, spot) - aperture_place(fitted),
   )
   root.whole_root_reaches(
-    fitted.aperture_at(distance),
-    2 * aperture_at(fitted, distance) + aperture_place(fitted),
+    fitted.aperture_at(spot),
+    2 * aperture_at(fitted, spot) + aperture_place(fitted),
   )
 }
 
 // How rounding once, at the new settings, compares with what's printed at the metered ones.
-proof fn compares_with_metered(fitted: Curve, distance: Number, gain: Gain, once: Int) {
-  require fitted.exact_aperture_at(distance, gain) returns _,
-    aperture_at(fitted, distance) returns _
+proof fn compares_with_metered(fitted: Curve, spot: Ticks, gain: Gain, once: Int) {
+  require fitted.exact_aperture_at(spot, gain) returns _, aperture_at(fitted, spot) returns _
   require root.is_nearest(
     once,
-    fitted.exact_aperture_at(distance, gain).square(),
+    fitted.exact_aperture_at(spot, gain).square(),
     aperture_place(fitted),
   )
 
-  spec printed = aperture_at(fitted, distance)
+  spec printed = aperture_at(fitted, spot)
   claim if gain.top <= gain.bottom { once <= printed }
-  claim if gain.top > gain.bottom and fitted.aperture_at(distance) >= one / 100_000_000 {
+  claim if gain.top > gain.bottom and fitted.aperture_at(spot) >= one / 100_000_000 {
     once >= printed
   }
 
-  exact = fitted.exact_aperture_at(distance, gain).square()
-  metered = root.square_of(fitted.aperture_at(distance), 1, as_metered)
-  metered_is_nearest(fitted, distance)
+  exact = fitted.exact_aperture_at(spot, gain).square()
+  metered = root.square_of(fitted.aperture_at(spot), 1, as_metered)
+  metered_is_nearest(fitted, spot)
   if gain.top <= gain.bottom {
-    curve.less_light_is_below_metered(fitted, distance, gain)
+    curve.less_light_is_below_metered(fitted, spot, gain)
     root.nearest_keeps_order(exact, metered, once, printed, aperture_place(fitted))
-  } else if fitted.aperture_at(distance) >= one / 100_000_000 {
-    curve.more_light_is_above_metered(fitted, distance, gain)
+  } else if fitted.aperture_at(spot) >= one / 100_000_000 {
+    curve.more_light_is_above_metered(fitted, spot, gain)
     root.nearest_keeps_order(metered, exact, printed, once, aperture_place(fitted))
   }
 }
 
 // Unless it was metered below f/0.00000001, an f-number at other settings is rounded just once.
-pub proof fn is_rounded_once(fitted: Curve, distance: Number, gain: Gain) {
-  require gain.top != gain.bottom, aperture_with_gain(fitted, distance, gain) succeeds
-  require fitted.aperture_at(distance) >= one / 100_000_000
+pub proof fn is_rounded_once(fitted: Curve, spot: Ticks, gain: Gain) {
+  require gain.top != gain.bottom, aperture_with_gain(fitted, spot, gain) succeeds
+  require fitted.aperture_at(spot) >= one / 100_000_000
 
   claim root.is_nearest(
-    aperture_with_gain(fitted, distance, gain),
-    fitted.exact_aperture_at(distance, gain).square(),
+    aperture_with_gain(fitted, spot, gain),
+    fitted.exact_aperture_at(spot, gain).square(),
     printed_place(fitted.readings.map(reading => reading.aperture)),
   )
 
-  once = fitted.exact_aperture_at(distance, gain).rounded(aperture_place(fitted))
-  compares_with_metered(fitted, distance, gain, once.value())
+  once = fitted.exact_aperture_at(spot, gain).rounded(aperture_place(fitted))
+  compares_with_metered(fitted, spot, gain, once.value())
 }
 
 // Neither stepping back nor less light raises the printed f-number.
 pub proof fn never_rises_at_any_gain(
   fitted: Curve,
-  near: Number,
-  far: Number,
+  near: Ticks,
+  far: Ticks,
   more: Gain,
   less: Gain,
 ) {
-  require near <= far, less.is_at_most(more)
+  require near.value() <= far.value(), less.is_at_most(more)
   require aperture_with_gain(fitted, near, more) succeeds,
     aperture_with_gain(fitted, far, less) succeeds
 
@@ -142,14 +143,19 @@ pub proof fn distance_is_within_half_a_place(
   fitted: Curve,
   aperture: Number,
   gain: Gain,
-  distance: Number,
+  spot: Int,
 ) {
   require distance_for(fitted, aperture, gain) succeeds
 
   spec printed = distance_for(fitted, aperture, gain)
   spec place = printed_place(fitted.readings.map(reading => reading.distance))
-  claim if 2 * (printed - distance) > place { fitted.is_above(distance, aperture, gain) }
-  claim if 2 * (distance - printed) >= place { fitted.is_below(distance, aperture, gain) }
+  claim if spot < Tape.as_read.ticks(printed) - Tape.as_read.ticks(place) / 2 {
+    fitted.is_above(spot, aperture, gain)
+  }
 
-  curve.crosses_once(fitted, aperture, gain, distance)
+  claim if spot >= Tape.as_read.ticks(printed + (place + 1) / 2) {
+    fitted.is_below(spot, aperture, gain)
+  }
+
+  curve.crosses_once(fitted, aperture, gain, spot)
 }
