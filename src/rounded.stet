@@ -5,7 +5,7 @@
 part proofs/rounded
 
 import big { Integer }
-import ./curve { Curve, Refusal }
+import ./curve { Curve, Reading, Refusal }
 import ./exposure { Gain, as_metered }
 import ./number { Number, one }
 import ./root { Root }
@@ -99,7 +99,12 @@ pub fn aperture_with_gain(fitted: Curve, spot: Ticks, gain: Gain) -> i128 {
   units
 }
 
-pub fn distance_for(fitted: Curve, aperture: Number, gain: Gain = as_metered) -> i128 {
+pub fn distance_for(
+  fitted: Curve,
+  aperture: Number,
+  gain: Gain = as_metered,
+  tape: Tape = :as_read,
+) -> i128 {
   claim never panics except ["deep recursion"]
   claim terminates
   claim succeeds == (fitted.distance_for(aperture, gain) succeeds)
@@ -109,25 +114,75 @@ pub fn distance_for(fitted: Curve, aperture: Number, gain: Gain = as_metered) ->
   }
 
   spec place = printed_place(fitted.readings.map(reading => reading.distance))
-  claim if succeeds {
-    is_rounded(result, fitted.distance_for(aperture, gain).value() / Tape.as_read.size, place)
+  claim if succeeds and tape is :feet {
+    tape.is_nearest(result, fitted.distance_for(aperture, gain).value(), place)
   }
 
-  claim if succeeds {
-    (result - fitted.distance_for(aperture, gain).value() / Tape.as_read.size).abs() <= one / 2000
+  claim if succeeds and tape is :as_read {
+    units = fitted.distance_for(aperture, gain).value() / tape.ticks(1)
+    is_rounded(result, units, place) and (result - units).abs() <= one / 2000
   }
 
-  claim if succeeds {
+  claim if succeeds and tape is :as_read {
     every reading in fitted.readings {
       (if reading.excess(aperture, gain) >= 0 { result >= reading.distance })
         and (if reading.excess(aperture, gain) <= 0 { result <= reading.distance })
     }
   }
 
-  round(
-    Tape.as_read.rounded_down(fitted.distance_for(aperture, gain), 1),
-    last_place(fitted.readings.map(reading => reading.distance)),
-  )
+  spot = fitted.distance_for(aperture, gain)
+  last = distance_place(fitted)
+  match tape {
+    :as_read => round(tape.rounded_down(spot, 1), last)  // At 18 places, this rounds down.
+    :feet => tape.rounded(spot, Int(last))
+  }
+}
+
+pub data Stretch { near: i128, far: i128 }
+
+// Returns the measured range to show in a refusal. In feet it's rounded inward, so that it never
+// includes a distance that's refused.
+pub fn distance_range(fitted: Curve, tape: Tape) -> Stretch {
+  claim result.near <= result.far
+  claim fitted.is_in_range(tape.ticks(result.near)) and fitted.is_in_range(tape.ticks(result.far))
+
+  // One more of the last printed place, at either end, would be out of range.
+  spec place = printed_place(fitted.readings.map(reading => reading.distance))
+  claim result.near % place == 0 and not fitted.is_in_range(tape.ticks(result.near - place))
+  claim result.far % place == 0 and not fitted.is_in_range(tape.ticks(result.far + place))
+
+  (near, far) = (fitted.nearest().distance, fitted.farthest().distance)
+  if tape is :as_read { return Stretch { near, far } }
+
+  last = Int(distance_place(fitted))
+  Stretch {
+    near: tape.rounded_up(ticks.of(near), last),
+    far: tape.rounded_down(ticks.of(far), last),
+  }
+}
+
+// Returns the ends to show for a flat stretch, which in feet are rounded as an answer is.
+pub fn flat_stretch(fitted: Curve, near: Reading, far: Reading, tape: Tape) -> Stretch {
+  claim if tape is :as_read { result.near == near.distance and result.far == far.distance }
+
+  spec place = printed_place(fitted.readings.map(reading => reading.distance))
+  claim if tape is :feet {
+    tape.is_nearest(result.near, near.spot(), place)
+      and tape.is_nearest(result.far, far.spot(), place)
+  }
+
+  // A stretch never looks like one distance.
+  claim if fitted.readings.has(near) and fitted.readings.has(far) and near.distance < far.distance {
+    result.near < result.far
+  }
+
+  if tape is :as_read { return Stretch { near: near.distance, far: far.distance } }
+
+  last = Int(distance_place(fitted))
+  Stretch {
+    near: tape.rounded(ticks.of(near.distance), last),
+    far: tape.rounded(ticks.of(far.distance), last),
+  }
 }
 
 // At new settings, an end can be too large for an i128.
@@ -160,6 +215,11 @@ pub fn aperture_place(fitted: Curve) -> Int {
   claim 1 <= result <= one / 1000
 
   Int(last_place(fitted.readings.map(reading => reading.aperture)))
+}
+
+// Returns the last place to print of a distance, which is the same in feet.
+fn distance_place(fitted: Curve) -> Place {
+  last_place(fitted.readings.map(reading => reading.distance))
 }
 
 // Returns the last place to print, which is the 18th at the finest.

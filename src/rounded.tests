@@ -87,3 +87,38 @@ test "a little more light doesn't undo the rounding up at the 18th place" {
   expect gained_text(lines, "1.9", 999_999, 1_000_000) == "0.000000000000000001"
   expect gained_text(lines, "1.9", each(999_999, 1_000_000), 999_999) == "0.000000000000000002"
 }
+
+fn feet_text(lines: [Str], aperture: Str) -> Text {
+  number.text(distance_for(fit(lines), number.read(aperture), tape: :feet))
+}
+
+test "a distance is converted to feet before it's rounded, to the same places" {
+  // This is at 1⅓ metres. Converting the 1.333 that's printed would give 4.373.
+  expect feet_text(["1 8", "2 5"], "7") == "4.374"
+  expect feet_text(["0.001 8", "0.002 5"], "7") == "0.004374"
+
+  // The f-number is 9 less the distance, and 4.0005 feet are 1.2193524 metres.
+  expect feet_text(["1 8", "2 7"], "7.7806476") == "4.001"
+  expect feet_text(["1 8", "2 7"], "7.780647600000000001") == "4"
+}
+
+test "at 18 places, a distance in feet is still the nearest" {
+  // ⅔ of a metre is 2.187226596675415573053… feet, and a metre is 3.280839895013123359580…
+  lines: List<Str> = ["0 8", "1 5", "1.000000000000001 4.999999999999997"]
+  expect feet_text(lines, "6") == "2.187226596675415573"
+  expect feet_text(lines, "5") == "3.28083989501312336"
+}
+
+fn stretch(near: Str, far: Str) -> Stretch {
+  Stretch { near: number.read(near), far: number.read(far) }
+}
+
+test "in feet, the measured range is rounded inward, and a flat stretch to the nearest" {
+  // These are 3.280839… and 16.404199… feet.
+  level = fit(["1 8", "1.5 8", "5 8"])
+  expect distance_range(level, :feet) == stretch("3.2809", "16.4041")
+  expect flat_stretch(level, level.nearest(), level.farthest(), :feet)
+    == stretch("3.2808", "16.4042")
+  expect distance_range(fit(["0 8", "0.9144 4"]), :feet) == stretch("0", "3")
+  expect distance_range(fit(["1e-18 8", "2e-18 4"]), :feet) == stretch("4e-18", "6e-18")
+}

@@ -54,3 +54,21 @@ pub fn Tape.rounded_up(self, spot: Ticks, place: Int) -> i128 {
   gap = Integer.from_int(place).mul_int(@size)
   wide.quotient(spot.add(gap).sub_int(1), gap) * place
 }
+
+// `rounded` is the multiple of `place` on this tape that's nearest to `spot`, or the higher of two.
+pub spec fn Tape.is_nearest(self, rounded: Int, spot: Int, place: Int) -> Bool {
+  place > 0
+    and rounded % place == 0
+    and -@ticks(place) < 2 * (@ticks(rounded) - spot) <= @ticks(place)
+}
+
+// A half of any place is a whole count of ticks, so it does no harm if `spot` was rounded down.
+pub fn Tape.rounded(self, spot: Ticks, place: Int) -> i128 {
+  require 1 <= place <= one / 1000
+  proved require is_measurable(spot.value())
+
+  claim result >= 0 and @is_nearest(result, spot.value(), place)
+
+  gap = Integer.from_int(place).mul_int(@size)
+  wide.quotient(spot.mul_int(2).add(gap), gap.mul_int(2)) * place
+}

@@ -20,8 +20,17 @@ test "a place is rounded down or up only if it has to be" {
   expect Tape.feet.rounded_up(metres("0.9144"), each(1, thousandth)) == 3 * one
 }
 
+test "a place is rounded to the nearest, and a half upward" {
+  expect Tape.feet.rounded(metres("1"), thousandth) == number.read("3.281")
+  expect Tape.feet.rounded(feet("2.0005"), thousandth) == number.read("2.001")
+  expect Tape.feet.rounded(feet("2.0005").sub_int(1), thousandth) == 2 * one
+  expect Tape.feet.rounded(feet("2").add_int(1524), 1) == 2 * one + 1
+  expect Tape.feet.rounded(feet("2").add_int(1523), 1) == 2 * one
+}
+
 test "a distance comes back from ticks as it was" (distance: Number, tape: Tape) {
   spot = of(distance.abs(), tape)
   expect tape.rounded_down(spot, 1) == distance.abs()
   expect tape.rounded_up(spot, 1) == distance.abs()
+  expect tape.rounded(spot, 1) == distance.abs()
 }

@@ -159,3 +159,15 @@ pub proof fn distance_is_within_half_a_place(
 
   curve.crosses_once(fitted, aperture, gain, spot)
 }
+
+// In feet, that holds at the 18th place too.
+pub proof fn feet_are_within_half_a_place(fitted: Curve, aperture: Number, gain: Gain, spot: Int) {
+  require distance_for(fitted, aperture, gain, :feet) succeeds
+
+  spec printed = Tape.feet.ticks(distance_for(fitted, aperture, gain, :feet))
+  spec place = Tape.feet.ticks(printed_place(fitted.readings.map(reading => reading.distance)))
+  claim if 2 * (printed - spot) > place { fitted.is_above(spot, aperture, gain) }
+  claim if 2 * (spot - printed) >= place { fitted.is_below(spot, aperture, gain) }
+
+  curve.crosses_once(fitted, aperture, gain, spot)
+}
