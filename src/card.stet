@@ -4,28 +4,31 @@ part proofs/card
 import ./curve { Curve, Distance }
 import ./exposure { Gain }
 import ./marks { Mark, Position, Stops }
-import ./number { Number }
-import ./ticks
+import ./number { Number, one }
+import ./ticks { Tape }
 
-// The card covers the whole multiples of this distance.
+// The card covers the whole multiples of this distance. All its distances are on one tape.
 pub type Spacing = Number where it > 0
 
 pub data Line { mark: Mark, first: Distance, last: Distance }
 
-spec fn is_in_range(fitted: Curve, distance: Int) -> Bool {
-  fitted.nearest().distance <= distance <= fitted.farthest().distance
-}
-
 // The line's ends are multiples in the measured range, and all that it covers gets its mark.
-pub spec fn Line.is_right(self, fitted: Curve, gain: Gain, stops: Stops, step: Spacing) -> Bool {
+pub spec fn Line.is_right(
+  self,
+  fitted: Curve,
+  gain: Gain,
+  stops: Stops,
+  tape: Tape,
+  step: Spacing,
+) -> Bool {
   @first <= @last
     and @first % step == 0
     and @last % step == 0
-    and is_in_range(fitted, @first)
-    and is_in_range(fitted, @last)
+    and fitted.is_in_range(tape.ticks(@first))
+    and fitted.is_in_range(tape.ticks(@last))
     and every distance: Number {
       if @first <= distance <= @last
-          and position_at(fitted, gain, stops, distance) returns position {
+          and position_at(fitted, gain, stops, tape, distance) returns position {
         position == :mark(@mark)
       }
     }
@@ -44,48 +47,53 @@ pub spec fn covers(
   fitted: Curve,
   gain: Gain,
   stops: Stops,
+  tape: Tape,
   step: Spacing,
   limit: Int,
 ) -> Bool {
   every distance: Number {
     if distance % step == 0
         and distance < limit
-        and is_in_range(fitted, distance)
-        and position_at(fitted, gain, stops, distance) returns :mark(_) {
+        and fitted.is_in_range(tape.ticks(distance))
+        and position_at(fitted, gain, stops, tape, distance) returns :mark(_) {
       any line in card { line.first <= distance <= line.last }
     }
   }
 }
 
 // A mark never rises with distance, so the multiples that share one are a single run.
-pub fn lines(fitted: Curve, gain: Gain, stops: Stops, step: Spacing) -> List<Line> {
+pub fn lines(fitted: Curve, gain: Gain, stops: Stops, tape: Tape, step: Spacing) -> List<Line> {
+  proved require fitted.fits(tape)
+
   claim never panics except ["deep recursion"]
   claim terminates
-  claim every line in result { line.is_right(fitted, gain, stops, step) }
+  claim every line in result { line.is_right(fitted, gain, stops, tape, step) }
   claim is_ordered(result)
-  claim covers(result, fitted, gain, stops, step, fitted.farthest().distance + 1)
+  claim covers(result, fitted, gain, stops, tape, step, one * one)
 
+  nearest = tape.rounded_up(ticks.of(fitted.nearest().distance), 1)
+  farthest = tape.rounded_down(ticks.of(fitted.farthest().distance), 1)
   var card = List<Line>()
-  var first = (fitted.nearest().distance + step - 1) / step * step
-  while first <= fitted.farthest().distance {
-    invariant first >= fitted.nearest().distance and first % step == 0
+  var first = (nearest + step - 1) / step * step
+  while first <= farthest {
+    invariant first >= nearest and first % step == 0
     invariant every line in card {
-      line.is_right(fitted, gain, stops, step) and line.last < first
+      line.is_right(fitted, gain, stops, tape, step) and line.last < first
     }
 
     invariant is_ordered(card) and card.size <= 640
-    invariant covers(card, fitted, gain, stops, step, first)
+    invariant covers(card, fitted, gain, stops, tape, step, first)
     invariant if card.last() is some(line) { card.size <= 641 - line.mark }
-    invariant if first <= fitted.farthest().distance
-        and position_at(fitted, gain, stops, first) returns position {
+    invariant if first <= farthest
+        and position_at(fitted, gain, stops, tape, first) returns position {
       every line in card { line.mark > position.rank() }
     }
 
-    decreases fitted.farthest().distance - first
+    decreases farthest - first
 
-    position = position_at(fitted, gain, stops, first)
-    last = last_in_run(fitted, gain, stops, step, first)
-    proof run_is_level(fitted, gain, stops, first, last)
+    position = position_at(fitted, gain, stops, tape, first)
+    last = last_in_run(fitted, gain, stops, tape, step, first, farthest)
+    proof run_is_level(fitted, gain, stops, tape, first, last)
     proof next_multiple(last, step)
     if position is :mark(mark) { card.push(Line { mark, first, last }) }
     first = last + step
@@ -94,41 +102,44 @@ pub fn lines(fitted: Curve, gain: Gain, stops: Stops, step: Spacing) -> List<Lin
   card
 }
 
-// Returns the last multiple in the measured range that has the same position as `first`. There can
+// Returns the last multiple up to `farthest` that has the same position as `first`. There can
 // be 10³⁶ multiples, so it's found by halving.
 fn last_in_run(
   fitted: Curve,
   gain: Gain,
   stops: Stops,
+  tape: Tape,
   step: Spacing,
   first: Distance,
+  farthest: Distance,
 ) -> Distance {
-  proved require is_in_range(fitted, first) and first % step == 0
+  proved require fitted.is_in_range(tape.ticks(first)) and first % step == 0
+  proved require fitted.is_in_range(tape.ticks(farthest)) and first <= farthest
 
-  claim first <= result <= fitted.farthest().distance and result % step == 0
-  claim position_at(fitted, gain, stops, result) returns _
-  claim position_at(fitted, gain, stops, result) == position_at(fitted, gain, stops, first)
-  claim if result + step <= fitted.farthest().distance {
-    position_at(fitted, gain, stops, result + step).rank()
-      < position_at(fitted, gain, stops, first).rank()
+  claim first <= result <= farthest and result % step == 0
+  claim position_at(fitted, gain, stops, tape, result) returns _
+  claim position_at(fitted, gain, stops, tape, result)
+    == position_at(fitted, gain, stops, tape, first)
+  claim if result + step <= farthest {
+    position_at(fitted, gain, stops, tape, result + step).rank()
+      < position_at(fitted, gain, stops, tape, first).rank()
   }
 
-  position = position_at(fitted, gain, stops, first)
-  var low = first / step, high = fitted.farthest().distance / step + 1
+  position = position_at(fitted, gain, stops, tape, first)
+  var low = first / step, high = farthest / step + 1
   while high - low > 1 {
-    invariant 0 <= low < high <= fitted.farthest().distance / step + 1
-      and first <= low * step <= fitted.farthest().distance
-    invariant position_at(fitted, gain, stops, low * step) returns _
-      and position_at(fitted, gain, stops, low * step) == position
-    invariant high * step > fitted.farthest().distance
+    invariant 0 <= low < high <= farthest / step + 1 and first <= low * step <= farthest
+    invariant position_at(fitted, gain, stops, tape, low * step) returns _
+      and position_at(fitted, gain, stops, tape, low * step) == position
+    invariant high * step > farthest
       or (high * step >= first
-        and position_at(fitted, gain, stops, high * step) returns _
-        and position_at(fitted, gain, stops, high * step).rank() < position.rank())
+        and position_at(fitted, gain, stops, tape, high * step) returns _
+        and position_at(fitted, gain, stops, tape, high * step).rank() < position.rank())
 
     middle = low + (high - low) / 2
-    prove first <= middle * step <= fitted.farthest().distance
-    found = position_at(fitted, gain, stops, middle * step)
-    proof never_rises_at_any_gain(fitted, stops, first, middle * step, gain, gain)
+    prove first <= middle * step <= farthest
+    found = position_at(fitted, gain, stops, tape, middle * step)
+    proof never_rises_at_any_gain(fitted, stops, tape, first, middle * step, gain, gain)
     if found == position { low = middle } else { high = middle }
   }
 
@@ -136,13 +147,13 @@ fn last_in_run(
 }
 
 // This is what `aperture --stops` prints.
-fn position_at(fitted: Curve, gain: Gain, stops: Stops, distance: Number) -> Position {
-  proved require is_in_range(fitted, distance)
+fn position_at(fitted: Curve, gain: Gain, stops: Stops, tape: Tape, distance: Number) -> Position {
+  proved require fitted.is_in_range(tape.ticks(distance))
 
   claim never panics except ["deep recursion"]
-  claim result == marks.position_of(fitted.exact_aperture_at(ticks.of(distance), gain), stops)
+  claim result == marks.position_of(fitted.exact_aperture_at(ticks.of(distance, tape), gain), stops)
 
-  aperture = fitted.exact_aperture_at(ticks.of(distance), gain) catch _ {
+  aperture = fitted.exact_aperture_at(ticks.of(distance, tape), gain) catch _ {
     panic("the distance is in range")
   }
 

@@ -1,5 +1,7 @@
 // Compares a card with asking for the mark at each multiple, through the real main.
 import server/scenarios { run_command }
+import ./curve { Reading }
+import ./exposure { as_metered }
 import ./main
 
 // Distances are in tenths. The f-numbers go past both ends of the marks, at these settings.
@@ -75,4 +77,31 @@ test "settings that cancel out change no answer or refusal" (
         == run_command("- {question} --iso {iso}", input: input)
     }
   })
+}
+
+fn level_curve(near: Str, far: Str) -> Curve {
+  Curve.fit([
+    Reading { line: 1, distance: number.read(near), aperture: 8 * one },
+    Reading { line: 2, distance: number.read(far), aperture: 8 * one },
+  ])
+}
+
+test "a card in feet has just the multiples in the measured range" {
+  expect lines(level_curve("0.9144", "1.524"), as_metered, :full, :feet, one)
+    == [Line { mark: 80, first: 3 * one, last: 5 * one }]
+
+  narrower = level_curve("0.914400000000000001", "1.523999999999999999")
+  expect lines(narrower, as_metered, :full, :feet, one)
+    == [Line { mark: 80, first: 4 * one, last: 4 * one }]
+  expect lines(narrower, as_metered, :full, :feet, 1)
+    == [Line { mark: 80, first: 3 * one + 4, last: 5 * one - 4 }]
+}
+
+test "readings fit in feet up to 18 digits before the point" {
+  expect not level_curve("0", "304800000000000000").fits(:feet)
+
+  longest = level_curve("0", "304799999999999999.999999999999999999")
+  expect longest.fits(:feet)
+  expect lines(longest, as_metered, :full, :feet, 1)
+    == [Line { mark: 80, first: 0, last: one * one - 4 }]
 }

@@ -4,7 +4,7 @@ part proofs/curve
 import ./cubic { Cubic, Step }
 import ./exposure { Gain, as_metered }
 import ./fraction { Fraction, whole }
-import ./number { Number }
+import ./number { Number, one }
 import ./pchip
 import ./root { Root }
 import ./slopes
@@ -165,6 +165,14 @@ pub fn Curve.farthest(self) -> Reading {
   }
 
   @readings[@readings.size - 1]
+}
+
+// On this tape, no distance in the measured range has over 18 digits before the point.
+pub fn Curve.fits(self, tape: Tape) -> Bool {
+  claim result == (@farthest().spot() < tape.ticks(one * one))
+  claim if tape is :as_read { result }
+
+  tape.rounded_down(ticks.of(@farthest().distance), 1) < one * one
 }
 
 pub spec fn Curve.is_in_range(self, spot: Int) -> Bool {

@@ -135,7 +135,7 @@ fn answer(options: Options) -> Text {
       written = number.read(source) catch e { fail failure(:usage, "the step {e.message}") }
       step = Spacing.of(written) else fail failure(:usage, "the step must be above 0")
       (fitted, gain) = load(options)
-      lines = card.lines(fitted, gain, options.stops else :full, step)
+      lines = card.lines(fitted, gain, options.stops else :full, :as_read, step)
       if lines.is_empty() { fail failure(:refused, messages.empty_card(fitted, step)) }
 
       lines.map(messages.card_line).join("\n")

@@ -5,40 +5,53 @@ part of card
 pub proof fn never_rises_at_any_gain(
   fitted: Curve,
   stops: Stops,
+  tape: Tape,
   near: Number,
   far: Number,
   more: Gain,
   less: Gain,
 ) {
-  require is_in_range(fitted, near), is_in_range(fitted, far), near <= far, less.is_at_most(more)
-  require position_at(fitted, more, stops, near) returns _,
-    position_at(fitted, less, stops, far) returns _
+  require fitted.is_in_range(tape.ticks(near)),
+    fitted.is_in_range(tape.ticks(far)),
+    near <= far,
+    less.is_at_most(more)
+  require position_at(fitted, more, stops, tape, near) returns _,
+    position_at(fitted, less, stops, tape, far) returns _
 
-  claim position_at(fitted, more, stops, near).rank()
-    >= position_at(fitted, less, stops, far).rank()
+  claim position_at(fitted, more, stops, tape, near).rank()
+    >= position_at(fitted, less, stops, tape, far).rank()
 
-  curve.exact_never_rises(fitted, ticks.of(near), ticks.of(far), more, less)
+  curve.exact_never_rises(fitted, ticks.of(near, tape), ticks.of(far, tape), more, less)
   marks.keeps_order(
-    fitted.exact_aperture_at(ticks.of(far), less),
-    fitted.exact_aperture_at(ticks.of(near), more),
+    fitted.exact_aperture_at(ticks.of(far, tape), less),
+    fitted.exact_aperture_at(ticks.of(near, tape), more),
     stops,
   )
 }
 
-proof fn run_is_level(fitted: Curve, gain: Gain, stops: Stops, first: Number, last: Number) {
-  require is_in_range(fitted, first), is_in_range(fitted, last)
-  require position_at(fitted, gain, stops, first) returns _,
-    position_at(fitted, gain, stops, last) returns _
-  require position_at(fitted, gain, stops, first) == position_at(fitted, gain, stops, last)
+proof fn run_is_level(
+  fitted: Curve,
+  gain: Gain,
+  stops: Stops,
+  tape: Tape,
+  first: Number,
+  last: Number,
+) {
+  require fitted.is_in_range(tape.ticks(first)), fitted.is_in_range(tape.ticks(last))
+  require position_at(fitted, gain, stops, tape, first) returns _,
+    position_at(fitted, gain, stops, tape, last) returns _
+  require position_at(fitted, gain, stops, tape, first)
+    == position_at(fitted, gain, stops, tape, last)
 
   claim every distance: Number {
-    if first <= distance <= last and position_at(fitted, gain, stops, distance) returns position {
-      position == position_at(fitted, gain, stops, first)
+    if first <= distance <= last
+        and position_at(fitted, gain, stops, tape, distance) returns position {
+      position == position_at(fitted, gain, stops, tape, first)
     }
   } by {
-    if first <= distance <= last and position_at(fitted, gain, stops, distance) returns _ {
-      never_rises_at_any_gain(fitted, stops, first, distance, gain, gain)
-      never_rises_at_any_gain(fitted, stops, distance, last, gain, gain)
+    if first <= distance <= last and position_at(fitted, gain, stops, tape, distance) returns _ {
+      never_rises_at_any_gain(fitted, stops, tape, first, distance, gain, gain)
+      never_rises_at_any_gain(fitted, stops, tape, distance, last, gain, gain)
     }
   }
 }
