@@ -1,6 +1,6 @@
-// flashmeter FILE aperture DISTANCE [--iso ISO] [--power POWER] [--stops full|third]
-// flashmeter FILE distance F-NUMBER [--iso ISO] [--power POWER]
-// flashmeter FILE card STEP [--iso ISO] [--power POWER] [--stops full|third]
+// flashmeter FILE aperture DISTANCE [--iso ISO] [--power POWER] [--stops full|third] [--feet]
+// flashmeter FILE distance F-NUMBER [--iso ISO] [--power POWER] [--feet]
+// flashmeter FILE card STEP [--iso ISO] [--power POWER] [--stops full|third] [--feet]
 import cli
 import io
 import system
@@ -12,7 +12,7 @@ import ./messages
 import ./number { Number }
 import ./readings_file { BadLine }
 import ./rounded { Unprintable }
-import ./ticks
+import ./ticks { Tape }
 
 // Converts between distance and aperture, along a curve through flash meter readings.
 data Options {
@@ -21,6 +21,7 @@ data Options {
   iso: Text?,     // the ISO to shoot at, if it isn't the one that was metered
   power: Text?,   // the flash's power to shoot at, such as 1 or 1/8
   stops: Stops?,  // give a lens's nearest mark, in place of the f-number
+  feet: Bool,     // give and get distances in feet, for readings that are in metres
 }
 
 type Question =
@@ -63,7 +64,9 @@ fn wanted_settings(options: Options) -> Settings {
 }
 
 // Returns the metered curve, and the gain of the settings on the command line.
-fn load(options: Options) -> (Curve, Gain) {
+fn load(options: Options, tape: Tape) -> (Curve, Gain) {
+  claim if succeeds { result.0.fits(tape) }
+
   wanted = wanted_settings(options)
   var contents = readings_file.Contents {}, line = 0
   io.reader_or_stdin(options.file.path()).each_line(piece => {
@@ -83,13 +86,15 @@ fn load(options: Options) -> (Curve, Gain) {
     fail failure(:refused, messages.unmetered(e))
   }
 
+  if not fitted.fits(tape) { fail failure(:refused, messages.too_far_for_feet) }
+
   (fitted, gain)
 }
 
-fn aperture_text(fitted: Curve, gain: Gain, distance: Number) -> Text {
-  aperture = rounded.aperture_with_gain(fitted, ticks.of(distance), gain) catch e {
+fn aperture_text(fitted: Curve, gain: Gain, tape: Tape, distance: Number) -> Text {
+  aperture = rounded.aperture_with_gain(fitted, ticks.of(distance, tape), gain) catch e {
     match e {
-      Refusal(_) => fail failure(:refused, messages.distance_refusal(fitted, distance))
+      Refusal(_) => fail failure(:refused, messages.distance_refusal(fitted, tape, distance))
       Unprintable(reason) => fail failure(:refused, messages.unprintable(reason))
     }
   }
@@ -97,9 +102,9 @@ fn aperture_text(fitted: Curve, gain: Gain, distance: Number) -> Text {
   messages.f_number(aperture)
 }
 
-fn mark_text(fitted: Curve, gain: Gain, stops: Stops, distance: Number) -> Text {
-  aperture = fitted.exact_aperture_at(ticks.of(distance), gain) catch _ {
-    fail failure(:refused, messages.distance_refusal(fitted, distance))
+fn mark_text(fitted: Curve, gain: Gain, stops: Stops, tape: Tape, distance: Number) -> Text {
+  aperture = fitted.exact_aperture_at(ticks.of(distance, tape), gain) catch _ {
+    fail failure(:refused, messages.distance_refusal(fitted, tape, distance))
   }
 
   :mark(mark) = marks.position_of(aperture, stops)
@@ -108,13 +113,14 @@ fn mark_text(fitted: Curve, gain: Gain, stops: Stops, distance: Number) -> Text 
 }
 
 fn answer(options: Options) -> Text {
+  tape: Tape = if options.feet { :feet } else { :as_read }
   match options.question {
     :aperture(source) => {
       distance = number.read(source) catch e { fail failure(:usage, "the distance {e.message}") }
-      (fitted, gain) = load(options)
+      (fitted, gain) = load(options, tape)
       match options.stops {
-        none => aperture_text(fitted, gain, distance)
-        some(stops) => mark_text(fitted, gain, stops, distance)
+        none => aperture_text(fitted, gain, tape, distance)
+        some(stops) => mark_text(fitted, gain, stops, tape, distance)
       }
     }
     :distance(source) => {
@@ -124,9 +130,9 @@ fn answer(options: Options) -> Text {
         fail failure(:usage, "the f-number {e.message}")
       }
 
-      (fitted, gain) = load(options)
-      distance = rounded.distance_for(fitted, aperture, gain) catch e {
-        fail failure(:refused, messages.aperture_refusal(fitted, aperture, gain, e))
+      (fitted, gain) = load(options, tape)
+      distance = rounded.distance_for(fitted, aperture, gain, tape) catch e {
+        fail failure(:refused, messages.aperture_refusal(fitted, aperture, gain, tape, e))
       }
 
       number.text(distance)
@@ -134,9 +140,11 @@ fn answer(options: Options) -> Text {
     :card(source) => {
       written = number.read(source) catch e { fail failure(:usage, "the step {e.message}") }
       step = Spacing.of(written) else fail failure(:usage, "the step must be above 0")
-      (fitted, gain) = load(options)
-      lines = card.lines(fitted, gain, options.stops else :full, :as_read, step)
-      if lines.is_empty() { fail failure(:refused, messages.empty_card(fitted, step)) }
+      (fitted, gain) = load(options, tape)
+      lines = card.lines(fitted, gain, options.stops else :full, tape, step)
+      if lines.is_empty() {
+        fail failure(:refused, messages.empty_card(fitted, tape, step))
+      }
 
       lines.map(messages.card_line).join("\n")
     }

@@ -6,7 +6,8 @@ import ./marks { Mark }
 import ./number { Number }
 import ./readings_file { BadLine }
 import ./root { Root }
-import ./rounded { Unprintable }
+import ./rounded { Stretch, Unprintable }
+import ./ticks { Tape }
 
 pub fn f_number(aperture: i128) -> Text { "f/{number.text(aperture)}" }
 
@@ -53,6 +54,9 @@ pub fn unmetered(missing: Unmetered) -> Text {
     .join("; ")
 }
 
+pub const too_far_for_feet =
+  "--feet can't be used: in feet, the farthest reading has more than 18 digits before the point"
+
 pub table unprintable(reason: Unprintable) -> Str {
   :rounds_to_zero => "at these settings, the f-number would print as 0"
   :too_large      => "at these settings, the f-number has more than 18 digits before the point"
@@ -70,20 +74,26 @@ pub fn no_mark(fitted: Curve, aperture: Root) -> Text {
   "f/{number.wide_text(shown)} has no mark: it's outside f/1 to f/64"
 }
 
-pub fn distance_refusal(fitted: Curve, distance: Number) -> Text {
-  "distance {number.text(distance)} is outside the measured range, {distance_range(fitted)}"
+pub fn distance_refusal(fitted: Curve, tape: Tape, distance: Number) -> Text {
+  range = stretch_text(rounded.distance_range(fitted, tape))
+  "distance {number.text(distance)} is outside the measured range, {range}"
 }
 
-pub fn empty_card(fitted: Curve, step: Number) -> Text {
-  multiple = "multiple of {number.text(step)} from {distance_range(fitted)}"
+pub fn empty_card(fitted: Curve, tape: Tape, step: Number) -> Text {
+  range = stretch_text(rounded.distance_range(fitted, tape))
+  multiple = "multiple of {number.text(step)} from {range}"
   "the card has no lines: no {multiple} has a mark from f/1 to f/64"
 }
 
-fn distance_range(fitted: Curve) -> Text {
-  "{number.text(fitted.nearest().distance)} to {number.text(fitted.farthest().distance)}"
-}
+fn stretch_text(ends: Stretch) -> Text { "{number.text(ends.near)} to {number.text(ends.far)}" }
 
-pub fn aperture_refusal(fitted: Curve, aperture: Number, gain: Gain, reason: Refusal) -> Text {
+pub fn aperture_refusal(
+  fitted: Curve,
+  aperture: Number,
+  gain: Gain,
+  tape: Tape,
+  reason: Refusal,
+) -> Text {
   match reason {
     :out_of_range => {
       ends = rounded.aperture_range(fitted, aperture, gain)
@@ -91,7 +101,7 @@ pub fn aperture_refusal(fitted: Curve, aperture: Number, gain: Gain, reason: Ref
       "{f_number(aperture)} is outside the measured range, {range}"
     }
     :flat_stretch(near, far) => {
-      stretch = "{number.text(near.distance)} to {number.text(far.distance)}"
+      stretch = stretch_text(rounded.flat_stretch(fitted, near, far, tape))
       "{f_number(aperture)} has no single distance: the curve is flat from {stretch}"
     }
   }

@@ -1,0 +1,131 @@
+// These tests run the real main, with --feet.
+import server/scenarios { CommandResult, run_command }
+import ./main
+
+const studio = "iso 100\npower 1/4\n1 22\n1.5 16\n2 11\n3 8\n3.5 8\n5 5.6\n"
+
+// These are at 3, 5, 10 and 20 feet.
+const hall = "power 1/2\n0.9144 16\n1.524 8\n3.048 8\n6.096 4\n"
+
+fn with_tool(scene: fn()) {
+  scenarios.run(main.main, autostart: false, files: [("studio", studio), ("hall", hall)], scene)
+}
+
+fn answered(text: Str) -> CommandResult { CommandResult { stdout: "{text}\n" } }
+
+fn stopped(exit_code: u8, message: Str) -> CommandResult {
+  CommandResult { exit_code, stderr: "flashmeter: {message}\n" }
+}
+
+fn outside(distance: Str, range: Str) -> CommandResult {
+  stopped(1, "distance {distance} is outside the measured range, {range}")
+}
+
+test "aperture takes feet, with any other options" with scenarios {
+  with_tool(() => {
+    expect run_command("studio aperture 8 --feet") == answered("f/9.097")
+    expect run_command("studio aperture 6 --iso 200 --feet --stops third") == answered("f/18")
+    expect run_command("hall aperture 3 --feet") == answered("f/16")
+    expect run_command("hall aperture --feet 20") == answered("f/4")
+  })
+}
+
+test "a distance in feet isn't rounded on its way to metres" with scenarios {
+  with_tool(() => {
+    // The f-number falls by 1 for each 22nd place of a metre.
+    steep = "0 20000\n1e-18 10000"
+    expect run_command("- aperture 1e-18 --feet", input: steep) == answered("f/16952")
+    expect run_command("- aperture 2e-18 --feet --iso 4", input: "iso 1\n{steep}")
+      == answered("f/27808")
+    expect run_command("- distance 16952 --feet", input: steep) == answered("0.000000000000000001")
+  })
+}
+
+test "distance answers in feet" with scenarios {
+  with_tool(() => {
+    expect run_command("studio distance f/13 --feet") == answered("5.7788")
+    expect run_command("hall distance 2 --feet --power 1/8") == answered("20")
+
+    // The nearest is given even if it's just outside the measured range.
+    expect run_command("studio distance 22 --feet") == answered("3.2808")
+  })
+}
+
+test "a card is in feet" with scenarios {
+  with_tool(() => {
+    expect run_command("studio card 1 --feet")
+      == answered("f/22: 4\nf/16: 5\nf/11: 6 to 7\nf/8: 8 to 14\nf/5.6: 15 to 16")
+    expect run_command("hall card 2.5 --feet --power 1/8 --stops third")
+      == answered("f/4: 5 to 12.5\nf/3.5: 15\nf/2.8: 17.5\nf/2: 20")
+    expect run_command("- card 1e-18 --feet", input: "1 8\n5 8")
+      == answered("f/8: 3.28083989501312336 to 16.404199475065616797")
+  })
+}
+
+test "refusals give their distances in feet" with scenarios {
+  with_tool(() => {
+    expect run_command("hall aperture 2 --feet") == outside("2", "3 to 20")
+    expect run_command("hall aperture -4 --feet --stops full") == outside("-4", "3 to 20")
+    expect run_command("hall distance 8 --feet")
+      == stopped(1, "f/8 has no single distance: the curve is flat from 5 to 10")
+    expect run_command("studio distance 8 --feet")
+      == stopped(1, "f/8 has no single distance: the curve is flat from 9.8425 to 11.4829")
+    expect run_command("studio card 16.4042 --feet") == stopped(
+      1,
+      "the card has no lines: no multiple of 16.4042 from 3.2809 to 16.4041 has a mark from f/1 to f/64",
+    )
+  })
+}
+
+test "the range in feet is judged exactly, and is shown without what was asked" with scenarios {
+  with_tool(() => {
+    for distance in ["3.2808", "3.280839895013123359", "16.404199475065616798", "16.4042"] {
+      expect run_command("studio aperture {distance} --feet")
+        == outside(distance, "3.2809 to 16.4041")
+    }
+
+    expect run_command("studio aperture 3.28083989501312336 --feet") == answered("f/22")
+    expect run_command("studio aperture 16.404199475065616797 --feet") == answered("f/5.6")
+    for distance in ["2.999999999999999999", "20.000000000000000001"] {
+      expect run_command("hall aperture {distance} --feet") == outside(distance, "3 to 20")
+    }
+  })
+}
+
+test "rejected readings are still quoted in metres" with scenarios {
+  with_tool(() => {
+    expect run_command("- aperture 4 --feet", input: "1 22\n1.75 16\n2.25 18\n") == stopped(
+      3,
+      "the f-number rises with distance, from f/16 at 1.75 (line 2) to f/18 at 2.25 (line 3)",
+    )
+  })
+}
+
+test "--feet is refused if the farthest reading has 19 digits in feet" with scenarios {
+  too_far = "0 8\n304800000000000000 4\n"
+  with_tool(() => {
+    for question in ["aperture 0", "aperture -1", "distance 8", "card 1"] {
+      expect run_command("- {question} --feet", input: too_far) == stopped(
+        1,
+        "--feet can't be used: in feet, the farthest reading has more than 18 digits before the point",
+      )
+    }
+
+    expect run_command("- aperture 0", input: too_far) == answered("f/8")
+    expect run_command("- aperture 0 --feet", input: "{too_far}1 9").exit_code == 3
+    expect run_command("- aperture 0 --feet --iso 1", input: too_far)
+      == stopped(1, "--iso needs the readings to have a line such as: iso 100")
+    expect run_command("- distance 4 --feet", input: "0 8\n304799999999999999.999999999999999999 4")
+      == answered("999999999999999999.999999999999999997")
+  })
+}
+
+test "--feet takes no value" with scenarios {
+  with_tool(() => {
+    for option in ["--feet 1", "--feet=1", "--feet=true"] {
+      expect run_command("studio aperture 8 {option}").exit_code == 2
+    }
+
+    expect run_command("studio aperture 8 --feet --feet") == answered("f/9.097")
+  })
+}
