@@ -30,12 +30,14 @@ test "a card has just the marks that `aperture --stops` gives" (
   stops: Stops,
   iso: Small,
   divisor: Small,
+  in_feet: Bool,
 ) with scenarios {
   input = file_text(points)
-  options = "--stops {stops.name} --iso {iso} --power 1/{divisor}"
+  (flag, per_metre) = if in_feet { (" --feet", 4) } else { ("", 1) }
+  options = "--stops {stops.name} --iso {iso} --power 1/{divisor}{flag}"
   scenarios.run(main.main, autostart: false, () => {
     var distances = Map<Text, List<Text>>()
-    for multiple in 0..=points.sum(point => point.gap) / step + 1 {
+    for multiple in 0..=per_metre * points.sum(point => point.gap) / step + 1 {
       distance = tenths(multiple * step)
       outcome = run_command("- aperture {distance} {options}", input: input)
       expect outcome.exit_code <= 1
@@ -75,6 +77,22 @@ test "settings that cancel out change no answer or refusal" (
         == run_command("- {question}", input: input)
       expect run_command("- {question} --iso {iso * factor} {power}", input: input)
         == run_command("- {question} --iso {iso}", input: input)
+    }
+  })
+}
+
+test "a place gets the same f-number and mark, in feet or in metres" (
+  points: Points,
+  asked: Quarters,
+  stops: Stops,
+  iso: Small,
+) with scenarios {
+  input = file_text(points)
+  scenarios.run(main.main, autostart: false, () => {
+    for options in ["--iso 4", "--iso {iso}", "--iso {iso} --stops {stops.name}"] {
+      feet = run_command("- aperture {asked}e-2 --feet {options}", input: input)
+      metres = run_command("- aperture {asked * 3048}e-6 {options}", input: input)
+      expect feet.stdout == metres.stdout and feet.exit_code == metres.exit_code
     }
   })
 }

@@ -134,6 +134,50 @@ test "the command prints the model's distance, or its flat stretch" (
   })
 }
 
+const foot = 0.3048
+
+test "in feet, the command prints the model's f-number" (
+  first: Gap,
+  rest: List<Gap>,
+  interval: u8,
+  share: u8,
+) with scenarios {
+  (xs, ys) = points(first, rest)
+
+  // Floats can't say which side of a reading a distance is on, so this one is well inside its step.
+  at = Int(interval) % (xs.size - 1)
+  x = xs[at] + (xs[at + 1] - xs[at]) * (F64(share) + 0.5) / 256.0
+  scenarios.run(main.main, autostart: false, () => {
+    outcome = run_command("- aperture {(x / foot).to_fixed(18)} --feet", input: file_text(xs, ys))
+    expect outcome.exit_code == 0
+    expect (float(outcome.stdout.trim_prefix("f/")) - pchip(xs, ys, x)).abs() <= printing_error
+  })
+}
+
+test "in feet, the command prints the model's distance, or its flat stretch" (
+  first: Gap,
+  rest: List<Gap>,
+  interval: u8,
+  share: u8,
+) with scenarios {
+  (xs, ys) = points(first, rest)
+  y = pick(ys, interval, share)
+  scenarios.run(main.main, autostart: false, () => {
+    outcome = run_command("- distance {y} --feet", input: file_text(xs, ys))
+    if ys.find(y) is some(near) and ys.find_last(y) is some(far) and near < far {
+      expect outcome.exit_code == 1 and outcome.stdout == ""
+      [.., from, _, to] = outcome.stderr.words().list() else panic("no stretch is named")
+      expect (float(from) - xs[near] / foot).abs() <= printing_error
+      expect (float(to) - xs[far] / foot).abs() <= printing_error
+    } else {
+      expect outcome.exit_code == 0
+      feet = float(outcome.stdout)
+      expect pchip(xs, ys, max((feet - printing_error) * foot, xs[0])) >= y
+      expect pchip(xs, ys, min((feet + printing_error) * foot, xs[xs.size - 1])) <= y
+    }
+  })
+}
+
 // The ISO and the N of the power, as they were metered and as they'll be shot.
 data Shoot { metered_iso: Iso, metered_divisor: PowerDivisor, iso: Iso, divisor: PowerDivisor }
 

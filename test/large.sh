@@ -22,6 +22,13 @@ test "$(wc -l < card)" -eq 37
 grep -q '^f/64: 999937 to ' card
 grep -q '^f/1: .* to 1000000$' card
 
+# 1250 feet are 381 metres, and the card ends at the last multiple within a million metres.
+test "$("$PROGRAM" readings aperture 1250 --feet)" = f/999620
+test "$("$PROGRAM" readings distance 1 --feet)" = 3280839.895
+"$PROGRAM" readings card 1e-18 --stops third --feet > card
+test "$(wc -l < card)" -eq 37
+grep -q '^f/1: .* to 3280839.895013123359580052$' card
+
 echo '1000001 2' >> readings
 code=0
 "$PROGRAM" readings aperture 1 2> err || code=$?
