@@ -1,6 +1,8 @@
 // flashmeter FILE aperture DISTANCE [--iso ISO] [--power POWER] [--stops full|third] [--feet]
 // flashmeter FILE distance F-NUMBER [--iso ISO] [--power POWER] [--feet]
 // flashmeter FILE card STEP [--iso ISO] [--power POWER] [--stops full|third] [--feet]
+part proofs/main
+
 import cli
 import io
 import system

@@ -155,6 +155,7 @@ pub fn distance_range(fitted: Curve, tape: Tape) -> Stretch {
   if tape is :as_read { return Stretch { near, far } }
 
   last = Int(distance_place(fitted))
+  proof a_place_apart(near, far, last)
   Stretch {
     near: tape.rounded_up(ticks.of(near), last),
     far: tape.rounded_down(ticks.of(far), last),

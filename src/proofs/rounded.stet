@@ -13,6 +13,13 @@ proof fn rounding_keeps_order(
   claim rounded_low <= rounded_high
 }
 
+// Two readings are at least one printed place apart, which is more than three in feet.
+proof fn a_place_apart(near: Int, far: Int, place: Int) {
+  require place > 0, near % place == 0, far % place == 0, near < far
+
+  claim near + place <= far
+}
+
 pub proof fn never_rises(fitted: Curve, near: Ticks, far: Ticks) {
   require fitted.is_in_range(near.value()),
     fitted.is_in_range(far.value()),
