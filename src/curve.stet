@@ -360,6 +360,7 @@ fn Curve.count_reaching(self, aperture: Number, gain: Gain, least: Int) -> Int {
 
   var low = 0, high = @readings.size
   while low < high {
+    // The count is from `low` to `high`. Without this, the search for a proof is long.
     invariant 0 <= low <= high <= @readings.size
     invariant low == 0 or @readings[low - 1].excess(aperture, gain) >= least
     invariant high == @readings.size or @readings[high].excess(aperture, gain) < least

@@ -71,6 +71,7 @@ pub fn position_of(aperture: Root, stops: Stops) -> Position {
   square = aperture.square_in(tenth)
   marks = stops.marks()
   for at in 0..marks.size - 1 {
+    // This mark is at least as near as the one before it.
     invariant at == 0 or square >= marks[at - 1] * marks[at]
 
     if square < marks[at] * marks[at + 1] {

@@ -62,6 +62,8 @@ pub proof fn exact_never_rises(curve: Curve, near: Ticks, far: Ticks, more: Gain
   } else {
     between = whole(curve.readings[near_at + 1].aperture)
     fraction.order_is_transitive(low, whole(far_start.aperture), between)
+
+    // So the reading that ends the near step lies between the two heights.
     fraction.order_is_transitive(low, between, high)
   }
 
