@@ -3,7 +3,7 @@
 Joins flash meter readings with a shape-preserving curve (PCHIP), and tells you what aperture suits
 a distance, or what distance suits an aperture. It refuses a question that has no single answer, or
 is outside what you measured. It can answer for another ISO or flash power, give a lens's nearest
-mark, and print a card to tape to the flash.
+mark, print a card to tape to the flash, and work in feet.
 
 Build it with `stet build`, which writes tmp/main. Then:
 
@@ -36,6 +36,10 @@ Build it with `stet build`, which writes tmp/main. Then:
     f/11: 1.8 to 2.3
     f/8: 2.4 to 4.5
     f/5.6: 4.6 to 5
+    $ tmp/main studio.txt aperture 8 --feet
+    f/9.097
+    $ tmp/main studio.txt distance f/13 --feet
+    5.7788
 
 **Wide gaps between readings underexpose, so meter at least at each doubling of distance.** Light
 falls off faster near the flash than the curve can tell from readings that are far apart. With
@@ -44,7 +48,7 @@ falls off faster near the flash than the curve can tell from readings that are f
 | Exit code | Meaning |
 |-|-|
 | 0 | The question was answered. |
-| 1 | The question was refused: it's out of range, matches a flat stretch or needs a setting that wasn't metered, or the f-number can't be printed or has no mark, or the card has no lines. |
+| 1 | The question was refused: it's out of range, matches a flat stretch or needs a setting that wasn't metered, or the f-number can't be printed or has no mark, or the card has no lines, or the readings are too far away for `--feet`. |
 | 2 | The command line is wrong, or the file can't be read. |
 | 3 | The readings were rejected: a bad line, a pair that contradict each other, or too few. |
 | 101 | The answer couldn't be written, as on a full disk. |
@@ -75,19 +79,29 @@ falls off faster near the flash than the curve can tell from readings that are f
   - Third adds: 1.1 1.2 1.6 1.8 2.2 2.5 3.2 3.5 4.5 5 6.3 7.1 9 10 13 14 18 20 25 29 36 40 51 57.
 - `card STEP` covers every whole multiple of STEP in the measured range. Each mark that any of them
   gets has a line, with its first and last such distance. Those with no mark are left out. It takes
-  all three options, and uses full stops by default.
+  all the options, and uses full stops by default.
+
+## Feet
+**`--feet` is only for readings in metres.** The file doesn't give its unit, so with readings in any
+other you'd get wrong answers, and no warning. It takes no value, follows any command, and goes with
+the other options. The distances that you give and get are then in feet, of exactly 0.3048 metres.
+- `aperture` takes its distance in feet. `card` takes its STEP in feet, and prints exact multiples.
+- `distance` converts first, and then rounds to the nearest, at as many places as it has in metres.
+- Refusals give the measured range or a flat stretch in feet, to those same places. The range is
+  rounded inward. Rejected readings are still quoted in metres, so that you can find the line.
+- `--feet` is refused if the farthest reading, in feet, has over 18 digits before the point.
 
 ## Tolerance
 There is none in any comparison. Numbers are exact decimals, with up to 18 digits on each side of
 the point, and a longer one is rejected, never rounded. So f/8.0 matches a flat stretch at f/8, and
 f/8.001 doesn't. An answer is rounded to three more decimal places than the most precise reading of
 its kind has, or 18 at most, and is printed without trailing zeros. A reading's own trailing zeros
-don't count, so 8.00 has no decimal places. Other settings change neither the places nor the
-exactness: the range, flat stretches and marks are judged before any rounding.
+don't count, so 8.00 has no decimal places. Other settings and `--feet` change neither the places nor
+the exactness: the range, flat stretches and marks are judged before any rounding.
 
 ## What's proved
 These hold for all readings and questions, from the numbers that were read to the number or refusal
-that's to be printed.
+that's to be printed. They hold in feet too, unless they say otherwise or `--feet` is refused.
 - Readings are accepted just when they cover two distances and no two contradict each other. The
   curve has all the readings that were found, and no others. Finding them is only tested.
 - A pair that's named really does contradict, and is the nearest to the flash: no reading lies
@@ -103,12 +117,13 @@ that's to be printed.
   whole flat stretch. Every other one in range is given a distance.
 - A distance in range is given an f-number, unless at other settings that rounds to 0 or has over 18
   digits before the point.
-- A distance, or an f-number at the metered settings, is worked out to 18 places, and then rounded to
-  the nearest, at just the place that Tolerance gives. That never takes it past a reading.
+- A distance without `--feet`, or an f-number at the metered settings, is worked out to 18 places,
+  and then rounded to the nearest, at just the place that Tolerance gives. That never takes it past a
+  reading. A distance in feet is rounded to the nearest at that same place, and may pass one.
 - A printed distance is within half of its last place (before trailing zeros are dropped) of the one
-  distance where the curve has that f-number. At 18 places, it's within 10⁻¹⁸. The curve is above the
-  f-number at any distance nearer than that, and below it at any that's farther. At the printed
-  distance itself, the curve's f-number may differ from the one that was asked for.
+  distance where the curve has that f-number. At 18 places without `--feet`, it's within 10⁻¹⁸. The
+  curve is above the f-number at any distance nearer than that, and below it at any that's farther.
+  At the printed distance itself, the curve's f-number may differ from the one that was asked for.
 - Settings are refused just when the readings lack one, and otherwise scale the curve by the formula
   above. Settings that cancel out are the same as none.
 - At other settings, the exact f-number is rounded once, to the nearest at that same place. The one
@@ -119,6 +134,10 @@ that's to be printed.
 - On a card, each multiple of STEP that has a mark is on exactly one line, that mark's. Every distance
   that a line covers gets its mark, no mark has two lines, and the nearest come first. A line's ends
   are multiples of STEP, in the measured range.
+- A place gets the same f-number and the same mark in feet as in metres, or is refused in both.
+- The range of distances that a refusal shows is the widest that lies within the measured one, at a
+  distance's places. So it never includes a distance that's refused as out of range.
+- In feet, a flat stretch's ends are each rounded to the nearest, and never to the same number.
 
 Two more are proved of single parts:
 - Given a number's sign, significant digits and exponent, it's read exactly, or is rejected for
@@ -128,13 +147,14 @@ Two more are proved of single parts:
 
 The proofs take their definitions as given. The main ones for a reviewer to read are the slopes in
 src/pchip.stet (with the arithmetic in src/fraction.stet), `Cubic.hermite` in src/cubic.stet,
-`printed_place` in src/rounded.stet, the spec functions in src/root.stet, and the lists of marks in
-src/marks.stet.
+`printed_place` in src/rounded.stet, the spec functions in src/root.stet and src/ticks.stet (which
+has the length of a foot), and the lists of marks in src/marks.stet.
 
 ## What's only tested
 - That those definitions are the right ones. Answers are compared with worked examples, and with a
-  separate PCHIP in floats on generated readings and settings.
+  separate PCHIP in floats on generated readings and settings, in metres and in feet.
 - Reading an ISO or a power, rejecting a second line for one, and naming one that's missing.
+- That `--feet` is refused only when the farthest reading is too far away.
 - That the command's card is what `aperture --stops` prints at each multiple, and that any two
   settings with the same product give the same answers, on generated readings.
 - Which numbers a refusal shows for a range of f-numbers, or for an f-number with no mark.
