@@ -100,50 +100,62 @@ don't count, so 8.00 has no decimal places. Other settings and `--feet` change n
 the exactness: the range, flat stretches and marks are judged before any rounding.
 
 ## What's proved
-These hold for all readings and questions, from the numbers that were read to the number or refusal
-that's to be printed. They hold in feet too, unless they say otherwise or `--feet` is refused.
-- Readings are accepted just when they cover two distances and no two contradict each other. The
-  curve has all the readings that were found, and no others. Finding them is only tested.
+These rules hold for all readings and questions. They hold in feet too, unless they say otherwise or
+`--feet` is refused. The proofs cover the calculations. Finding the readings in the file, passing on
+your question and options, and printing the result are only tested.
+
+**Readings**
+- Readings are accepted if they cover two distances and no two contradict each other. Otherwise
+  they're rejected. The curve uses every one, and no others.
 - A pair that's named really does contradict, and is the nearest to the flash: no reading lies
   between the two, and all the readings nearer than the far one agree.
-- The curve is PCHIP's. Between two neighboring readings it's their Hermite cubic, with the slopes
-  that the textbook's formulas give there. A slope is rounded down, by less than 10⁻¹⁸ of an
-  f-number across the whole step. The rules below are about the curve with those rounded slopes.
-- The curve passes through every reading, overshoots none, and never rises with distance. All three
-  still hold of the printed f-number, at the metered settings.
-- At any settings, a question is refused as out of range just when it's beyond every reading. The
-  range of f-numbers that's then shown doesn't include what was asked.
-- An f-number that the readings give at two or more distances is refused, with the two ends of its
-  whole flat stretch. Every other one in range is given a distance.
-- A distance in range is given an f-number, unless at other settings that rounds to 0 or has over 18
-  digits before the point.
-- A distance without `--feet`, or an f-number at the metered settings, is worked out to 18 places,
-  and then rounded to the nearest, at just the place that Tolerance gives. That never takes it past a
-  reading. A distance in feet is rounded to the nearest at that same place, and may pass one.
-- A printed distance is within half of its last place (before trailing zeros are dropped) of the one
-  distance where the curve has that f-number. At 18 places without `--feet`, it's within 10⁻¹⁸. The
-  curve is above the f-number at any distance nearer than that, and below it at any that's farther.
-  At the printed distance itself, the curve's f-number may differ from the one that was asked for.
-- Settings are refused just when the readings lack one, and otherwise scale the curve by the formula
-  above. Settings that cancel out are the same as none.
-- At other settings, the exact f-number is rounded once, to the nearest at that same place. The one
-  exception is more light on a metered f-number below f/0.00000001, which NOTES.md explains.
+- Once a number's sign, digits and exponent are found, it's read exactly, or is rejected for having
+  more than 18 digits on one side of the point.
+
+**The curve**
+- It's the textbook's PCHIP, except that each slope is rounded down, by less than 10⁻¹⁸ of an
+  f-number between two readings. The rules below are about the curve with those slopes.
+- It passes through every reading, overshoots none, and never rises with distance. At the metered
+  settings, the same goes for the f-number that's printed.
+
+**Refusals**
+- A question beyond the readings is refused as out of range, and no other is. The range that's shown
+  never includes what you asked.
+- A range of distances is shown as wide as an answer's decimal places allow, without reaching outside
+  what you measured.
+- An f-number that exactly matches a flat stretch is refused, with both ends of the whole stretch.
+  Any other f-number in range gets a distance, however close it is to a stretch. At double the ISO,
+  say, a stretch at f/8 moves to 8 × √2, which no number that you can type matches.
+- In feet, a flat stretch's ends are each rounded to the nearest, and never to the same number.
+- A distance in range gets an f-number, unless at other settings that would print as 0, or with over
+  18 digits before the point.
+
+**Rounding**, to the decimal places that Tolerance gives
+- A distance is off by at most half of its last place, from the one distance where the curve has your
+  f-number. At 18 places without `--feet`, it can be off by up to one. So asking for the f-number at
+  that distance may not give just the one that you started with.
+- A distance without `--feet`, or an f-number at the metered settings, is worked out to 18 places and
+  then rounded to the nearest. That never takes it past a reading.
+- A distance in feet is rounded once, to the nearest. That can take it just past a reading, and so
+  just outside the measured range.
+- An f-number at other settings is rounded once, to the nearest. The one exception is more light on a
+  metered f-number below f/0.00000001, which NOTES.md explains.
+
+**Settings, marks, the card and feet**
+- A valid `--iso` or `--power` is refused if the readings have no line for it. Otherwise it scales
+  the curve by the formula above. Settings that cancel out are the same as none.
 - More ISO or power never gives a lower f-number or mark, and stepping back never gives a higher one.
-- An f-number has a mark just when it's from 1 to 64, and no other mark in the list is nearer by
-  ratio. A tie goes to the higher.
+- An f-number from 1 to 64 gets the mark that's nearest by ratio, or the higher of two. No other
+  f-number gets a mark.
 - On a card, each multiple of STEP that has a mark is on exactly one line, that mark's. Every distance
   that a line covers gets its mark, no mark has two lines, and the nearest come first. A line's ends
   are multiples of STEP, in the measured range.
 - A place gets the same f-number and the same mark in feet as in metres, or is refused in both.
-- The range of distances that a refusal shows is the widest that lies within the measured one, at a
-  distance's places. So it never includes a distance that's refused as out of range.
-- In feet, a flat stretch's ends are each rounded to the nearest, and never to the same number.
 
-Two more are proved of single parts:
-- Given a number's sign, significant digits and exponent, it's read exactly, or is rejected for
-  having more than 18 digits on one side of the point.
-- Reading a line, fitting the curve, and working out an f-number, a distance or a card always end,
-  and never panic. That leaves out running out of memory, or out of stack in the big-number library.
+**No hangs or crashes**
+- Reading a line, fitting the curve, and working out an f-number, a distance or a card always finish,
+  and never crash, unless memory runs out, or stack in the big-number library. That isn't proved of
+  working out the numbers that a refusal shows.
 
 The proofs take their definitions as given. The main ones for a reviewer to read are the slopes in
 src/pchip.stet (with the arithmetic in src/fraction.stet), `Cubic.hermite` in src/cubic.stet,
@@ -161,7 +173,8 @@ has the length of a foot), and the lists of marks in src/marks.stet.
 - Splitting the file into lines and fields, finding a number's digits, and reading the command line.
   Generated files mix every line ending with comments, and each of their readings has to count.
 - Which lines are named when several readings share a distance, and that a bad line comes first.
-- That the command prints the answer that was proved: calling the right function, writing numbers,
-  the messages and the exit codes. Overflow and indexes in that code are checked at run time.
+- That the command prints the answer that was proved: calling the right function with your settings
+  and unit, writing numbers, the messages and the exit codes. Overflow and indexes in that code are
+  checked at run time.
 - Size: a script checks the answers for a million readings. Measured by hand, they take under a
   second, and 120 to 140 MB. The tiniest STEP adds about 25 ms at most.
