@@ -145,6 +145,24 @@ proof fn gains_keep_order(less: Gain, more: Gain) {
   claim if less.top > less.bottom { more.top > more.bottom }
 }
 
+// The f-number that's given anywhere along a flat stretch never gets one distance.
+pub proof fn flat_stretch_is_never_missed(
+  fitted: Curve,
+  near: Reading,
+  far: Reading,
+  spot: Ticks,
+  gain: Gain,
+  tape: Tape,
+) {
+  require fitted.readings.has(near), fitted.readings.has(far)
+  require near.distance < far.distance, near.aperture == far.aperture
+  require near.spot() <= spot.value() <= far.spot()
+  require aperture_with_gain(fitted, spot, gain) succeeds
+
+  spec given = aperture_with_gain(fitted, spot, gain)
+  claim distance_for(fitted, given, gain, tape) fails Refusal.flat_stretch(_, _)
+}
+
 // The curve has the f-number within half of the last printed place, and nowhere else.
 pub proof fn distance_is_within_half_a_place(
   fitted: Curve,

@@ -1,0 +1,82 @@
+// These tests give the answer of one command to the other, as a photographer would.
+import server/scenarios { CommandResult, run_command }
+import ./main
+
+// Reading n is at distance n. Small falls make flat stretches that print alike in dim light.
+type Fall = Int where 0 <= it <= 3
+type Falls = List<Fall?> where 1 <= it.size <= 6
+
+fn apertures(falls: [Fall?]) -> List<Int> {
+  List.filled_by(falls.size + 1, at => 1 + falls[at..].sum(fall => fall else 0))
+}
+
+// The exposure is `times` / `over` of what was metered.
+table Shoot   | options: Str           | times: Int | over: Int {
+  metered     | "--iso 500000"         | 1          | 1
+  stop_up     | "--iso 1000000"        | 2          | 1
+  stop_down   | "--power 1/2"          | 1          | 2
+  ninth       | "--power 1/9"          | 1          | 9
+  dim         | "--iso 1 --power 1/8"  | 1          | 4_000_000
+  dimmer      | "--iso 1 --power 1/32" | 1          | 16_000_000
+  dim_inexact | "--iso 1 --power 1/21" | 1          | 10_500_000
+}
+
+data Stretch { near: Int, far: Int, aperture: Int }
+
+fn stretches(column: [Int]) -> List<Stretch> {
+  var found = List<Stretch>()
+  for near, aperture in column {
+    if column.find(aperture) == near and column.find_last(aperture) is some(far) and near < far {
+      found.push(Stretch { near: near + 1, far: far + 1, aperture })
+    }
+  }
+
+  found
+}
+
+fn Stretch.equals(self, thousandths: Int, shoot: Shoot) -> Bool {
+  (1000 * @aperture).pow(2) * shoot.times == thousandths.pow(2) * shoot.over
+}
+
+fn f_number(thousandths: Int) -> Text {
+  "f/" + "{thousandths / 1000}.{(thousandths % 1000).zero_pad(3)}".without_trailing_zeros()
+}
+
+test "an f-number is refused as flat just if a stretch equals it or prints as it" (
+  falls: Falls,
+  shoot: Shoot,
+) with scenarios {
+  column = apertures(falls)
+  readings = List.filled_by(column.size, at => "{at + 1} {column[at]}\n").join("")
+  input = "iso 500000\npower 1\n{readings}"
+  flats = stretches(column)
+  scenarios.run(main.main, autostart: false, () => {
+    var printed = List<Text>()
+    for flat in flats {
+      printed.push(run_command("- aperture {flat.near}.5 {shoot.options}", input: input).stdout)
+    }
+
+    // Ask for the two f-numbers that are on either side of each reading.
+    for aperture in Set.of(column) {
+      below = ((1000 * aperture).pow(2) * shoot.times / shoot.over).isqrt()
+      for thousandths in [below, below + 1] {
+        asked = f_number(thousandths)
+        outcome = run_command("- distance {asked} {shoot.options}", input: input)
+        if (flats.find_where(flat => flat.equals(thousandths, shoot))
+              else printed.find("{asked}\n"))
+            is some(at) {
+          reason = "the curve is flat from {flats[at].near} to {flats[at].far}"
+          expect outcome == CommandResult {
+            exit_code: 1,
+            stderr: "flashmeter: {asked} has no single distance: {reason}\n",
+          }
+        } else {
+          top = thousandths.pow(2) * shoot.over
+          is_in_range = 1_000_000 * shoot.times <= top <= (1000 * column[0]).pow(2) * shoot.times
+          expect (outcome.exit_code == 0) == is_in_range
+          expect outcome.stderr.contains("outside the measured range") != is_in_range
+        }
+      }
+    }
+  })
+}
