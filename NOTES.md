@@ -10,6 +10,8 @@ None.
    side, and at the metered settings nor does the f-number that's printed.
 3. Readings that contradict each other are rejected, and I'm told which two. Others are accepted.
 4. If an f-number suits a whole flat stretch, I'm told the stretch, and never one distance in it.
+   The f-number that I'm given along a flat stretch, without `--stops`, never gets me one distance
+   at the same settings.
 5. A question outside what I measured is refused, however close it is. One inside it isn't, except
    by rule 4, for having more than 18 decimal places, for a setting that the readings don't give, for
    an f-number that can't be printed or has no mark, or for readings too far away to give in feet.
@@ -20,8 +22,8 @@ None.
    a mark is on exactly one line, that mark's, and no line reaches outside what I measured.
 8. More ISO or power never gives me a lower f-number or mark.
 9. Settings that cancel out, such as double the ISO at half the power, change no answer.
-10. Rules 4 to 6 are judged exactly at the settings that I give, and a refusal never shows a range
-    that includes what I asked.
+10. Rules 4 to 6 are judged exactly at the settings that I give, except that the f-number printed
+    along a flat stretch matches it too. A refusal never shows a range that includes what I asked.
 11. A place gets the same f-number, and the same mark, whether I give its distance in feet or in
     metres.
 
@@ -60,7 +62,10 @@ None.
   ends as in range. If the range is too narrow for that, it gets 18 places. If it's still too narrow,
   both ends are shown as one number, on the far side of the range from what was asked.
 - At other settings, `aperture` rounds to the nearest, so the f-number that it prints for the nearest
-  or farthest reading can be just outside the range that `distance` takes.
+  or farthest reading can be just outside the range that `distance` takes. If a flat stretch prints
+  as that f-number, the stretch is the reason that's given.
+- An f-number that matches a flat stretch as printed is refused even if a lone reading has it exactly.
+  A stretch that would print as 0 doesn't match f/0.
 - An f-number that has no mark is shown rounded away from the marks.
 - 0 is a multiple of every STEP, so a card has it if it was measured.
 - A distance or a STEP in feet may have all 18 decimal places, though in metres that takes 22. It's

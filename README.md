@@ -97,7 +97,13 @@ the point, and a longer one is rejected, never rounded. So f/8.0 matches a flat 
 f/8.001 doesn't. An answer is rounded to three more decimal places than the most precise reading of
 its kind has, or 18 at most, and is printed without trailing zeros. A reading's own trailing zeros
 don't count, so 8.00 has no decimal places. Other settings and `--feet` change neither the places nor
-the exactness: the range, flat stretches and marks are judged before any rounding.
+the exactness: the range and marks are judged before any rounding.
+
+An f-number matches a flat stretch if it equals it exactly, or if it's just what `aperture` prints
+along it, at the same settings and without `--stops`. At double the ISO, a stretch at f/8 moves to
+8 × √2 and prints as f/11.3137. So that matches it, and f/11.3138 and f/11.31371 don't. A match is
+refused with the whole stretch, even if rounding put it just outside the measured range. Of several
+stretches, the one that it equals exactly is named, or else the nearest to the flash.
 
 ## What's proved
 These rules hold for all readings and questions. They hold in feet too, unless they say otherwise or
@@ -119,13 +125,15 @@ your question and options, and printing the result are only tested.
   settings, the same goes for the f-number that's printed.
 
 **Refusals**
-- A question beyond the readings is refused as out of range, and no other is. The range that's shown
-  never includes what you asked.
+- A question beyond the readings is refused as out of range, unless it matches a flat stretch, and no
+  other is. The range that's shown never includes what you asked.
 - A range of distances is shown as wide as an answer's decimal places allow, without reaching outside
   what you measured.
-- An f-number that exactly matches a flat stretch is refused, with both ends of the whole stretch.
-  Any other f-number in range gets a distance, however close it is to a stretch. At double the ISO,
-  say, a stretch at f/8 moves to 8 × √2, which no number that you can type matches.
+- The f-number that you're given anywhere along a flat stretch, without `--stops`, is refused as flat
+  at the same settings, and so is the stretch's exact f-number. Any other in range gets a distance,
+  however close it is to a stretch.
+- That refusal has both ends of a whole stretch: the one that has your f-number exactly, or else the
+  nearest to the flash that prints as it.
 - In feet, a flat stretch's ends are each rounded to the nearest, and never to the same number.
 - A distance in range gets an f-number, unless at other settings that would print as 0, or with over
   18 digits before the point.

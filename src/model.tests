@@ -212,7 +212,7 @@ test "at new settings, the command prints the model's f-number, unless that's 0"
   })
 }
 
-test "at new settings, the command prints the model's distance" (
+test "at new settings, the command prints the model's distance, or its flat stretch" (
   first: Gap,
   rest: List<Gap>,
   interval: u8,
@@ -226,10 +226,27 @@ test "at new settings, the command prints the model's distance" (
   if ys.has(y) { return }
 
   asked = (y * shoot.factor()).to_fixed(18)
+  input = file_text(xs, ys) + shoot.lines()
   scenarios.run(main.main, autostart: false, () => {
-    outcome =
-      run_command("- distance {asked} {shoot.options()}", input: file_text(xs, ys) + shoot.lines())
-    expect outcome.exit_code == 0
+    outcome = run_command("- distance {asked} {shoot.options()}", input: input)
+
+    // In dim light, it can be just what's printed along a flat stretch that's close by.
+    var stretch = ""
+    for near, level in ys {
+      far = ys.find_last(level) else panic("it's one of them")
+      if near == far or (level - y).abs() * shoot.factor() > printing_error { continue }
+
+      printed = run_command("- aperture {xs[near]} {shoot.options()}", input: input)
+      if printed.stdout == "f/{asked.without_trailing_zeros()}\n" {
+        stretch = "flat from {xs[near]} to {xs[far]}\n"
+        break
+      }
+    }
+
+    expect outcome.exit_code == if stretch == "" { 0 } else { 1 }
+    expect outcome.stderr.ends_with(stretch)
+    if stretch != "" { return }
+
     x = float(outcome.stdout)
     expect pchip(xs, ys, max(x - printing_error, xs[0])) >= y
     expect pchip(xs, ys, min(x + printing_error, xs[xs.size - 1])) <= y

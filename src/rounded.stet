@@ -9,6 +9,7 @@ import ./curve { Curve, Reading, Refusal }
 import ./exposure { Gain, as_metered }
 import ./number { Number, one }
 import ./root { Root }
+import ./stretches
 import ./ticks { Tape, Ticks }
 
 // The value of a decimal place, such as 0.001.
@@ -107,10 +108,20 @@ pub fn distance_for(
 ) -> i128 {
   claim never panics except ["deep recursion"]
   claim terminates
-  claim succeeds == (fitted.distance_for(aperture, gain) succeeds)
-  claim (fails Refusal.out_of_range) == fitted.is_beyond_readings(aperture, gain)
+
+  spec f_place = printed_place(fitted.readings.map(reading => reading.aperture))
+  spec is_printed = stretches.any_prints_as(fitted, aperture, gain, f_place)
+  claim succeeds == ((fitted.distance_for(aperture, gain) succeeds) and not is_printed)
+  claim (fails Refusal.out_of_range)
+    == (fitted.is_beyond_readings(aperture, gain) and not is_printed)
+
+  // A stretch that has the f-number exactly comes before any that only prints as it.
   claim if fails Refusal.flat_stretch(near, far) {
-    fitted.is_whole_stretch(aperture, gain, near, far)
+    if fitted.distance_for(aperture, gain) fails Refusal.flat_stretch(_, _) {
+      fitted.is_whole_stretch(aperture, gain, near, far)
+    } else {
+      stretches.is_first_printed_as(fitted, aperture, gain, f_place, near, far)
+    }
   }
 
   spec place = printed_place(fitted.readings.map(reading => reading.distance))
@@ -130,7 +141,14 @@ pub fn distance_for(
     }
   }
 
-  spot = fitted.distance_for(aperture, gain)
+  // An exact match is refused here. A printed one counts even if it was rounded out of the range.
+  found: Ticks? = fitted.distance_for(aperture, gain) catch :out_of_range { none }
+  if stretches.first_printed_as(fitted, aperture, gain, aperture_place(fitted))
+      is some((near, far)) {
+    fail Refusal.flat_stretch(near, far)
+  }
+
+  spot = found else fail Refusal.out_of_range
   last = distance_place(fitted)
   match tape {
     :as_read => round(tape.rounded_down(spot, 1), last)  // At 18 places, this rounds down.

@@ -29,6 +29,14 @@ test "$("$PROGRAM" readings distance 1 --feet)" = 3280839.895
 test "$(wc -l < card)" -eq 37
 grep -q '^f/1: .* to 3280839.895013123359580052$' card
 
+# Half a million flat stretches. In this light, f/16 to f/47 all print as f/0.001.
+awk 'BEGIN { for (i = 0; i < 1000000; i++) print i, 500000 - int(i / 2); print "iso 1000000\npower 1" }' \
+  > steps
+code=0
+"$PROGRAM" steps distance 0.001 --iso 1 --power 1/1000 2> err || code=$?
+test "$code" = 1
+grep -q 'flat from 999906 to 999907$' err
+
 echo '1000001 2' >> readings
 code=0
 "$PROGRAM" readings aperture 1 2> err || code=$?

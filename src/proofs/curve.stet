@@ -70,6 +70,32 @@ pub proof fn exact_never_rises(curve: Curve, near: Ticks, far: Ticks, more: Gain
   root.square_grows(low, high, less, more)
 }
 
+// Between two readings with one f-number, the curve has just that f-number.
+pub proof fn stays_level(curve: Curve, near: Reading, far: Reading, spot: Ticks, gain: Gain) {
+  require curve.readings.has(near), curve.readings.has(far), near.aperture == far.aperture
+  require near.spot() <= spot.value() <= far.spot()
+
+  spec level = root.square_of(near.aperture, 1, gain)
+  claim curve.exact_aperture_at(spot, gain).square().is_at_most(level)
+  claim level.is_at_most(curve.exact_aperture_at(spot, gain).square())
+
+  at = curve.step_holding(spot)
+  start = curve.readings[at]
+  height_is_within_step(start.aperture, curve.cubic(at), spot.value() - start.spot())
+  exact = height(start.aperture, curve.cubic(at), spot.value() - start.spot())
+  if spot.value() == curve.readings[at + 1].spot() {
+    prove curve.readings[at + 1].aperture == near.aperture
+    prove exact.top == near.aperture * exact.bottom
+  } else {
+    prove start.aperture == near.aperture and curve.readings[at + 1].aperture == near.aperture
+      or spot.value() == start.spot()
+    prove exact.top == near.aperture * exact.bottom
+  }
+
+  root.square_grows(exact, whole(near.aperture), gain, gain)
+  root.square_grows(whole(near.aperture), exact, gain, gain)
+}
+
 // Less light gives no more than the metered f-number that was rounded up to a unit.
 pub proof fn less_light_is_below_metered(curve: Curve, spot: Ticks, gain: Gain) {
   require curve.is_in_range(spot.value())

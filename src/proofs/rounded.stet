@@ -145,6 +145,42 @@ proof fn gains_keep_order(less: Gain, more: Gain) {
   claim if less.top > less.bottom { more.top > more.bottom }
 }
 
+// A flat stretch is matched by just the f-number that's given anywhere along it, if one is.
+pub proof fn flat_stretch_prints_as_given(
+  fitted: Curve,
+  near: Reading,
+  far: Reading,
+  spot: Ticks,
+  gain: Gain,
+  aperture: Number,
+) {
+  require fitted.readings.has(near), fitted.readings.has(far), near.aperture == far.aperture
+  require near.spot() <= spot.value() <= far.spot()
+
+  // This only supposes that the big-number library doesn't run out of stack.
+  require fitted.exact_aperture_at(spot, gain) returns exact
+    and exact.rounded(aperture_place(fitted)) returns _
+
+  claim stretches.prints_as(near, aperture, gain, aperture_place(fitted))
+    == ((aperture_with_gain(fitted, spot, gain) succeeds)
+      and aperture_with_gain(fitted, spot, gain) == aperture)
+
+  place = aperture_place(fitted)
+  level = root.square_of(near.aperture, 1, gain)
+  here = fitted.exact_aperture_at(spot, gain)
+  once = here.rounded(place).value()
+  curve.stays_level(fitted, near, far, spot, gain)
+  root.reaches_keeps_order(here.square(), level, 2 * once - place)
+  root.reaches_keeps_order(level, here.square(), 2 * once + place)
+  prove root.is_nearest(once, level, place)
+  if aperture % place == 0 { root.nearest_compares(level, once, aperture, place) }
+
+  // With as much light as was metered or more, it's no lower than the reading.
+  prove aperture_at(fitted, spot) == near.aperture and near.aperture % place == 0
+  root.nearest_compares(level, once, near.aperture, place)
+  root.gain_moves_a_whole_root(near.aperture, gain, place)
+}
+
 // The f-number that's given anywhere along a flat stretch never gets one distance.
 pub proof fn flat_stretch_is_never_missed(
   fitted: Curve,
@@ -159,8 +195,15 @@ pub proof fn flat_stretch_is_never_missed(
   require near.spot() <= spot.value() <= far.spot()
   require aperture_with_gain(fitted, spot, gain) succeeds
 
+  // This only supposes that the big-number library doesn't run out of stack.
+  require fitted.exact_aperture_at(spot, gain) returns exact
+    and exact.rounded(aperture_place(fitted)) returns _
+
   spec given = aperture_with_gain(fitted, spot, gain)
   claim distance_for(fitted, given, gain, tape) fails Refusal.flat_stretch(_, _)
+
+  flat_stretch_prints_as_given(fitted, near, far, spot, gain, given)
+  stretches.is_found(fitted, near, far, given, gain, aperture_place(fitted))
 }
 
 // The curve has the f-number within half of the last printed place, and nowhere else.

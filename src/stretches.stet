@@ -1,0 +1,144 @@
+// Finds a flat stretch by the f-number that's printed along it.
+//
+// At most settings a stretch's exact f-number can't be typed, so the printed one has to match too.
+part proofs/stretches
+
+import big { Integer }
+import ./curve { Curve, Reading }
+import ./exposure { Gain }
+import ./number { Number, one }
+import ./root { Root }
+
+// At the new settings, and rounded to `place`, the reading's f-number is printed as `aperture`.
+pub spec fn prints_as(reading: Reading, aperture: Int, gain: Gain, place: Int) -> Bool {
+  aperture > 0 and root.is_nearest(aperture, root.square_of(reading.aperture, 1, gain), place)
+}
+
+// The curve is flat from the reading at index `at` to the next one.
+pub spec fn is_flat_at(fitted: Curve, at: Int) -> Bool {
+  0 <= at < fitted.readings.size - 1
+    and fitted.readings[at].aperture == fitted.readings[at + 1].aperture
+}
+
+pub spec fn any_prints_as(fitted: Curve, aperture: Int, gain: Gain, place: Int) -> Bool {
+  any at in 0..fitted.readings.size - 1 {
+    is_flat_at(fitted, at) and prints_as(fitted.readings[at], aperture, gain, place)
+  }
+}
+
+// These are the ends of a whole flat stretch that prints as `aperture`, and no nearer one does.
+pub spec fn is_first_printed_as(
+  fitted: Curve,
+  aperture: Int,
+  gain: Gain,
+  place: Int,
+  near: Reading,
+  far: Reading,
+) -> Bool {
+  fitted.readings.has(near)
+    and fitted.readings.has(far)
+    and near.distance < far.distance
+    and near.aperture == far.aperture
+    and prints_as(near, aperture, gain, place)
+    and every reading in fitted.readings {
+      if reading.aperture == near.aperture { near.distance <= reading.distance <= far.distance }
+    }
+    and every at in 0..fitted.readings.size - 1 {
+      if is_flat_at(fitted, at) and prints_as(fitted.readings[at], aperture, gain, place) {
+        near.distance <= fitted.readings[at].distance
+      }
+    }
+}
+
+// Returns the ends of the stretch that's nearest to the flash, of those that print as `aperture`.
+pub fn first_printed_as(
+  fitted: Curve,
+  aperture: Number,
+  gain: Gain,
+  place: Int,
+) -> (Reading, Reading)? {
+  require 1 <= place <= one
+
+  claim never panics except ["deep recursion"]
+  claim terminates
+  claim (result is not none) == any_prints_as(fitted, aperture, gain, place)
+  claim if result is some((near, far)) {
+    is_first_printed_as(fitted, aperture, gain, place, near, far)
+  }
+
+  // Nothing is printed as 0, or with more places.
+  if aperture <= 0 or aperture % place != 0 { return none }
+
+  // The printed f-number never rises, so only the first stretch that isn't above it can be the one.
+  readings = fitted.readings[..]
+  start = count_above(fitted, aperture, gain, place)
+  proof readings_keep_order(fitted, gain, 2 * aperture - place)
+  var near = start
+  while near + 1 < readings.size and readings[near + 1].aperture != readings[near].aperture {
+    invariant start <= near <= readings.size
+    invariant every at in start..near { not is_flat_at(fitted, at) }
+
+    near += 1
+  }
+
+  if near + 1 >= readings.size or compare(readings[near], aperture, gain, place) != 0 {
+    return none
+  }
+
+  var far = near + 1
+  while far + 1 < readings.size and readings[far + 1].aperture == readings[near].aperture {
+    invariant near < far < readings.size and readings[far].aperture == readings[near].aperture
+
+    far += 1
+  }
+
+  (readings[near], readings[far])
+}
+
+// At the new settings, the reading's f-number is at least `halves` / 2.
+spec fn reaches(reading: Reading, gain: Gain, halves: Int) -> Bool {
+  root.reaches(root.square_of(reading.aperture, 1, gain), halves)
+}
+
+// Returns -1, 0 or 1, as the reading's rounded f-number is below, at or above `aperture`.
+fn compare(reading: Reading, aperture: Number, gain: Gain, place: Int) -> Int {
+  require 1 <= place <= one
+  proved require aperture % place == 0
+
+  claim (result > 0) == reaches(reading, gain, 2 * aperture + place)
+  claim (result >= 0) == reaches(reading, gain, 2 * aperture - place)
+
+  exact = Root.of(reading.aperture, gain)
+  nearest = exact.rounded(place)
+  proof root.nearest_compares(exact.square(), nearest.value(), aperture, place)
+  nearest.compare(Integer.from_i128(aperture))
+}
+
+// Counts the readings whose rounded f-number is above `aperture`, which all come first.
+fn count_above(fitted: Curve, aperture: Number, gain: Gain, place: Int) -> Int {
+  require 1 <= place <= one
+  proved require aperture % place == 0
+
+  spec limit = 2 * aperture + place
+  claim 0 <= result <= fitted.readings.size
+  claim every at in 0..fitted.readings.size {
+    (at < result) == reaches(fitted.readings[at], gain, limit)
+  }
+
+  var low = 0, high = fitted.readings.size
+  while low < high {
+    invariant 0 <= low <= high <= fitted.readings.size
+    invariant low == 0 or reaches(fitted.readings[low - 1], gain, limit)
+    invariant high == fitted.readings.size or not reaches(fitted.readings[high], gain, limit)
+
+    middle = low + (high - low) / 2
+    if compare(fitted.readings[middle], aperture, gain, place) > 0 {
+      low = middle + 1
+    } else {
+      high = middle
+    }
+  }
+
+  proof readings_keep_order(fitted, gain, limit)
+  low
+}
