@@ -50,6 +50,25 @@ test "a comment ends at a carriage return, and hides no reading after it" with s
   })
 }
 
+test "a vertical tab or a form feed ends a line, and its comment" with scenarios {
+  with_tool(() => {
+    expect run_command("- aperture 2", input: "1 22\n# near\u{b}2 11\n4 5.6") == answered("f/11")
+    expect run_command("- aperture 2", input: "1 22\n# near\u{b}2 11\n# far\u{c}4 5.6\n")
+      == answered("f/11")
+    expect run_command("- aperture 2", input: "1 22 # near\u{c}2.75 25\n4 5.6\n") == stopped(
+      3,
+      "the f-number rises with distance, from f/22 at 1 (line 1) to f/25 at 2.75 (line 2)",
+    )
+
+    // They do so outside a comment too, so neither can stand between two fields.
+    for ending in ["\u{b}", "\u{c}"] {
+      expect run_command("- aperture 2", input: "1 22{ending}2 11") == answered("f/11")
+      expect run_command("- aperture 2", input: "1 22\n{ending}\n2{ending}11")
+        == stopped(3, "line 4: expected a distance and an f-number, as in: 1.5 f/8")
+    }
+  })
+}
+
 test "a flat stretch is refused, and is the reason" with scenarios {
   with_tool(() => {
     expect run_command("studio distance 8.0")
