@@ -1,4 +1,5 @@
 // However a file's lines are ended and commented, the command reads the lines that an editor shows.
+import extra/ucd/breaks
 import server/scenarios { CommandResult, run_command }
 import ./main
 
@@ -6,9 +7,25 @@ table Ending          | characters: Str {
   lf                  | "\n"
   cr_lf               | "\r\n"
   cr                  | "\r"
+  vertical_tab        | "\u{b}"
+  form_feed           | "\u{c}"
   next_line           | "\u{85}"
   line_separator      | "\u{2028}"
   paragraph_separator | "\u{2029}"
+}
+
+// A list that's written by hand can miss one, so this asks Unicode's rules about every character.
+test "the endings here are all those at which Unicode has to break a line" {
+  var endings = List<Text>()
+  for code in 0..=0x10ffff {
+    character = Char.of(u32(code)) else continue
+    first = breaks.line_segments("{character}.").first() else panic("the text isn't empty")
+    if first.break_kind is :mandatory and not first.text.ends_with(".") {
+      endings.push("{character}")
+    }
+  }
+
+  expect Set.of(endings + ["\r\n"]) == Set.of(Ending.all.map(ending => "{ending.characters}"))
 }
 
 type Comment = words(Text) | old_reading
