@@ -26,6 +26,7 @@ None.
     along a flat stretch matches it too. A refusal never shows a range that includes what I asked.
 11. A place gets the same f-number, and the same mark, whether I give its distance in feet or in
     metres.
+12. A comment never hides a reading on a later line, whichever ending my lines have.
 
 ## Other rules
 - The curve is of f-number against distance, both on plain scales.

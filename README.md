@@ -57,8 +57,8 @@ falls off faster near the flash than the curve can tell from readings that are f
 - Each line has a distance and then an f-number, separated by spaces or a comma. The f-number may
   start with `f/`. `#` starts a comment, and blank lines are skipped. `-` as the file reads standard
   input.
-- A line ends at LF, CR LF or CR, or at Unicode's NEL, line separator or paragraph separator. A file
-  may mix them.
+- A line ends at LF, CR LF, CR, a vertical tab or a form feed, or at Unicode's NEL, line separator or
+  paragraph separator. A file may mix them.
 - Distances are in any one unit, and can't be negative. F-numbers are above 0.
 - The lines can be in any order, and must cover at least two distances.
 - A reading that's repeated exactly counts once. Two different f-numbers at one distance are
@@ -179,7 +179,8 @@ has the length of a foot), and the lists of marks in src/marks.stet.
   settings with the same product give the same answers, on generated readings.
 - Which numbers a refusal shows for a range of f-numbers, or for an f-number with no mark.
 - Splitting the file into lines and fields, finding a number's digits, and reading the command line.
-  Generated files mix every line ending with comments, and each of their readings has to count.
+  Generated files mix every line ending that Unicode has with comments, and each of their readings
+  has to count.
 - Which lines are named when several readings share a distance, and that a bad line comes first.
 - That the command prints the answer that was proved: calling the right function with your settings
   and unit, writing numbers, the messages and the exit codes. Overflow and indexes in that code are

@@ -40,7 +40,7 @@ pub fn Contents.add_line(edit self, line: Int, source: [u8]) {
 
 // io.Reader ends a line at LF or CR LF, but an editor can end one at these too. If one was missed,
 // a comment would run on, and hide the readings after it.
-const other_line_endings: List<Text> = ["\r", "\u{85}", "\u{2028}", "\u{2029}"]
+const other_line_endings: List<Text> = ["\r", "\u{b}", "\u{c}", "\u{85}", "\u{2028}", "\u{2029}"]
 
 // Splits what io.Reader takes for one line into the lines that it holds.
 pub fn lines_in(source: [u8]) -> List<[u8]> {
