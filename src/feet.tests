@@ -45,9 +45,31 @@ test "distance answers in feet" with scenarios {
   with_tool(() => {
     expect run_command("studio distance f/13 --feet") == answered("5.7788")
     expect run_command("hall distance 2 --feet --power 1/8") == answered("20")
+  })
+}
 
-    // The nearest is given even if it's just outside the measured range.
-    expect run_command("studio distance 22 --feet") == answered("3.2808")
+test "a distance in feet is the nearest, unless that's outside the measured range" with scenarios {
+  with_tool(() => {
+    // The readings run from 3.280839… to 16.404199… feet.
+    expect run_command("studio distance 22 --feet") == answered("3.2809")
+    expect run_command("studio distance 21.99999 --feet") == answered("3.2809")
+    expect run_command("studio distance 5.6 --feet") == answered("16.4041")
+    expect run_command("studio distance 16 --feet") == answered("4.9213")
+    expect run_command("studio distance 11 --feet") == answered("6.5617")
+
+    // These run from 6.56167… to 9.84251… feet, whose nearest are 6.562 and 9.843.
+    expect run_command("- distance 8 --feet", input: "2 8\n3 4") == answered("6.562")
+    expect run_command("- distance 4 --feet", input: "2 8\n3 4") == answered("9.842")
+  })
+}
+
+test "a flat stretch's ends in feet stay inside the measured range too" with scenarios {
+  with_tool(() => {
+    ends = "1 8\n1.5 8\n3 4\n5 4"
+    expect run_command("- distance 8 --feet", input: ends)
+      == stopped(1, "f/8 has no single distance: the curve is flat from 3.2809 to 4.9213")
+    expect run_command("- distance 4 --feet", input: ends)
+      == stopped(1, "f/4 has no single distance: the curve is flat from 9.8425 to 16.4041")
   })
 }
 
