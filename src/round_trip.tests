@@ -80,3 +80,35 @@ test "an f-number is refused as flat just if a stretch equals it or prints as it
     }
   })
 }
+
+// In centimetres.
+type Gap = Int where 1 <= it <= 500
+
+test "aperture takes every distance that any command gives" (
+  start: Gap?,
+  gap: Gap,
+  falls: Falls,
+  in_feet: Bool,
+) with scenarios {
+  column = apertures(falls)
+  input =
+    List.filled_by(column.size, at => "{(start else 0) + gap * at}e-2 {column[at]}\n").join("")
+  unit = if in_feet { "--feet" } else { "" }
+  scenarios.run(main.main, autostart: false, () => {
+    for question in [
+      "distance {column[0]}",
+      "distance {column[0] - 1}.999999999",
+      "distance 1.000000001",
+      "distance 1",
+      "aperture -1",
+      "card 0.001",
+    ] {
+      outcome = run_command("- {question} {unit}", input: input)
+      for word in (outcome.stdout + outcome.stderr).words() {
+        if word.to_float() is none or word == "-1" { continue }
+
+        expect run_command("- aperture {word} {unit}", input: input).exit_code == 0
+      }
+    }
+  })
+}

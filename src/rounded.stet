@@ -124,6 +124,8 @@ pub fn distance_for(
     }
   }
 
+  claim if succeeds { fitted.is_in_range(tape.ticks(result)) }
+
   spec place = printed_place(fitted.readings.map(reading => reading.distance))
   claim if succeeds and tape is :feet {
     tape.is_nearest(result, fitted.distance_for(aperture, gain).value(), place)
@@ -183,6 +185,9 @@ pub fn distance_range(fitted: Curve, tape: Tape) -> Stretch {
 // Returns the ends to show for a flat stretch, which in feet are rounded as an answer is.
 pub fn flat_stretch(fitted: Curve, near: Reading, far: Reading, tape: Tape) -> Stretch {
   claim if tape is :as_read { result.near == near.distance and result.far == far.distance }
+  claim if fitted.readings.has(near) and fitted.readings.has(far) {
+    fitted.is_in_range(tape.ticks(result.near)) and fitted.is_in_range(tape.ticks(result.far))
+  }
 
   spec place = printed_place(fitted.readings.map(reading => reading.distance))
   claim if tape is :feet {
