@@ -17,7 +17,8 @@ None.
    an f-number that can't be printed or has no mark, or for readings too far away to give in feet.
 6. When I'm given a distance for an f-number, it's the one distance where the curve has that
    f-number, rounded to the last place that's printed. So it's off by at most half of that place, or
-   by less than one if that's the 18th and I didn't ask for feet.
+   by less than one if that's the 18th and I didn't ask for feet, or if the nearest number of feet is
+   outside what I measured.
 7. The card and `aperture --stops` always agree, at the same settings: each multiple of STEP that has
    a mark is on exactly one line, that mark's, and no line reaches outside what I measured.
 8. More ISO or power never gives me a lower f-number or mark.
@@ -27,6 +28,7 @@ None.
 11. A place gets the same f-number, and the same mark, whether I give its distance in feet or in
     metres.
 12. A comment never hides a reading on a later line, whichever ending my lines have.
+13. Every distance that I'm given is inside what I measured, in metres or in feet.
 
 ## Other rules
 - The curve is of f-number against distance, both on plain scales.
@@ -46,7 +48,7 @@ None.
   command line (exit code 2), whether or not it's in range.
 - A half is rounded upward. An answer is first worked out to 18 places, with a distance rounded down
   and an f-number up. At other settings than the metered ones, an f-number is rounded just once.
-  So is a distance in feet, which is the nearest even at the 18th place.
+  So is a distance in feet, which isn't rounded down first, even at the 18th place.
 - Settings that cancel out round as the metered ones do, and more light never prints less than they
   do. That only overrides the single rounding below f/0.00000001. With `iso 999999`, `1 2e-18` and
   `2 1e-18`, distance 1.9 gives f/0.000000000000000002 at ISO 1000000 too, where one rounding would
@@ -71,7 +73,5 @@ None.
 - 0 is a multiple of every STEP, so a card has it if it was measured.
 - A distance or a STEP in feet may have all 18 decimal places, though in metres that takes 22. It's
   never rounded, and a refusal repeats it as it was asked.
-- A refusal's measured range in feet is rounded inward, so `aperture` takes both ends. A flat
-  stretch's ends are rounded to the nearest, as `distance` rounds.
-- So the distance in feet for the nearest or farthest reading can be just outside the range that
-  `aperture` takes. With `1 22` and `1.5 16`, f/22 is at 3.2808, and the range starts at 3.2809.
+- In feet, a flat stretch's end can be rounded to just outside the stretch, though never outside the
+  measured range.

@@ -87,8 +87,10 @@ other you'd get wrong answers, and no warning. It takes no value, follows any co
 the other options. The distances that you give and get are then in feet, of exactly 0.3048 metres.
 - `aperture` takes its distance in feet. `card` takes its STEP in feet, and prints exact multiples.
 - `distance` converts first, and then rounds to the nearest, at as many places as it has in metres.
+  If the nearest is outside the measured range, it prints that end of the range, as a refusal shows it.
 - Refusals give the measured range or a flat stretch in feet, to those same places. The range is
-  rounded inward. Rejected readings are still quoted in metres, so that you can find the line.
+  rounded inward, and a stretch's ends as `distance` rounds. Rejected readings are still quoted in
+  metres, so that you can find the line.
 - `--feet` is refused if the farthest reading, in feet, has over 18 digits before the point.
 
 ## Tolerance
@@ -134,18 +136,20 @@ your question and options, and printing the result are only tested.
   however close it is to a stretch.
 - That refusal has both ends of a whole stretch: the one that has your f-number exactly, or else the
   nearest to the flash that prints as it.
-- In feet, a flat stretch's ends are each rounded to the nearest, and never to the same number.
+- In feet, a flat stretch's ends are each rounded as a distance is, and never to the same number.
 - A distance in range gets an f-number, unless at other settings that would print as 0, or with over
   18 digits before the point.
 
 **Rounding**, to the decimal places that Tolerance gives
+- Every distance that you're given is inside what you measured: an answer, and the ends of a flat
+  stretch, of a range or of a card's line.
 - A distance is off by at most half of its last place, from the one distance where the curve has your
-  f-number. At 18 places without `--feet`, it can be off by up to one. So asking for the f-number at
-  that distance may not give just the one that you started with.
+  f-number. At 18 places without `--feet`, or in feet at an end of the range, it can be off by up to
+  one. So asking for the f-number at that distance may not give just the one that you started with.
 - A distance without `--feet`, or an f-number at the metered settings, is worked out to 18 places and
   then rounded to the nearest. That never takes it past a reading.
-- A distance in feet is rounded once, to the nearest. That can take it just past a reading, and so
-  just outside the measured range.
+- A distance in feet is rounded once, to the nearest, which can take it just past a reading. Only if
+  that's outside the measured range is it that end of the range, which is off by less than one place.
 - An f-number at other settings is rounded once, to the nearest. The one exception is more light on a
   metered f-number below f/0.00000001, which NOTES.md explains.
 
@@ -167,7 +171,7 @@ your question and options, and printing the result are only tested.
 
 The proofs take their definitions as given. The main ones for a reviewer to read are the slopes in
 src/pchip.stet (with the arithmetic in src/fraction.stet), `Cubic.hermite` in src/cubic.stet,
-`printed_place` in src/rounded.stet, the spec functions in src/root.stet and src/ticks.stet (which
+`printed_place` and `is_nearest_in_range` in src/rounded.stet, the spec functions in src/root.stet and src/ticks.stet (which
 has the length of a foot), and the lists of marks in src/marks.stet.
 
 ## What's only tested

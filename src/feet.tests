@@ -137,8 +137,10 @@ test "--feet is refused if the farthest reading has 19 digits in feet" with scen
     expect run_command("- aperture 0 --feet", input: "{too_far}1 9").exit_code == 3
     expect run_command("- aperture 0 --feet --iso 1", input: too_far)
       == stopped(1, "--iso needs the readings to have a line such as: iso 100")
+
+    // This reading is at 999999999999999999.9999999999999999967… feet.
     expect run_command("- distance 4 --feet", input: "0 8\n304799999999999999.999999999999999999 4")
-      == answered("999999999999999999.999999999999999997")
+      == answered("999999999999999999.999999999999999996")
   })
 }
 

@@ -128,7 +128,7 @@ pub fn distance_for(
 
   spec place = printed_place(fitted.readings.map(reading => reading.distance))
   claim if succeeds and tape is :feet {
-    tape.is_nearest(result, fitted.distance_for(aperture, gain).value(), place)
+    is_nearest_in_range(fitted, result, fitted.distance_for(aperture, gain).value(), place)
   }
 
   claim if succeeds and tape is :as_read {
@@ -154,8 +154,32 @@ pub fn distance_for(
   last = distance_place(fitted)
   match tape {
     :as_read => round(tape.rounded_down(spot, 1), last)  // At 18 places, this rounds down.
-    :feet => tape.rounded(spot, Int(last))
+    :feet => in_feet(fitted, spot, Int(last))
   }
+}
+
+// `feet` is the multiple of `place` that's nearest to `spot`, or the higher of two. But it's in the
+// measured range, so it may be farther off if the next multiple toward `spot` isn't.
+pub spec fn is_nearest_in_range(fitted: Curve, feet: Int, spot: Int, place: Int) -> Bool {
+  given = Tape.feet.ticks(feet)
+  gap = Tape.feet.ticks(place)
+  place > 0
+    and feet % place == 0
+    and fitted.is_in_range(given)
+    and (2 * (given - spot) <= gap or not fitted.is_in_range(given - gap))
+    and (2 * (spot - given) < gap or not fitted.is_in_range(given + gap))
+}
+
+// Returns the nearest number of feet, or if that's outside the measured range, that end of it.
+fn in_feet(fitted: Curve, spot: Ticks, place: Int) -> i128 {
+  require 1 <= place <= one / 1000
+  proved require ticks.is_measurable(spot.value())
+  proved require every reading in fitted.readings { reading.distance % place == 0 }
+
+  claim is_nearest_in_range(fitted, result, spot.value(), place)
+
+  range = range_in_feet(fitted, place)
+  Tape.feet.rounded(spot, place).clamp(range.near, range.far)
 }
 
 pub data Stretch { near: i128, far: i128 }
@@ -171,14 +195,27 @@ pub fn distance_range(fitted: Curve, tape: Tape) -> Stretch {
   claim result.near % place == 0 and not fitted.is_in_range(tape.ticks(result.near - place))
   claim result.far % place == 0 and not fitted.is_in_range(tape.ticks(result.far + place))
 
-  (near, far) = (fitted.nearest().distance, fitted.farthest().distance)
-  if tape is :as_read { return Stretch { near, far } }
+  match tape {
+    :as_read => Stretch { near: fitted.nearest().distance, far: fitted.farthest().distance }
+    :feet => range_in_feet(fitted, Int(distance_place(fitted)))
+  }
+}
 
-  last = Int(distance_place(fitted))
-  proof a_place_apart(near, far, last)
+// Returns the first and last multiples of `place` feet in the measured range.
+fn range_in_feet(fitted: Curve, place: Int) -> Stretch {
+  require 1 <= place <= one / 1000
+  proved require every reading in fitted.readings { reading.distance % place == 0 }
+
+  spec near = fitted.nearest().spot()
+  spec far = fitted.farthest().spot()
+  claim result.near <= result.far and result.near % place == 0 and result.far % place == 0
+  claim Tape.feet.ticks(result.near - place) < near <= Tape.feet.ticks(result.near)
+  claim Tape.feet.ticks(result.far) <= far < Tape.feet.ticks(result.far + place)
+
+  proof a_place_apart(fitted.nearest().distance, fitted.farthest().distance, place)
   Stretch {
-    near: tape.rounded_up(ticks.of(near), last),
-    far: tape.rounded_down(ticks.of(far), last),
+    near: Tape.feet.rounded_up(ticks.of(fitted.nearest().distance), place),
+    far: Tape.feet.rounded_down(ticks.of(fitted.farthest().distance), place),
   }
 }
 
@@ -191,8 +228,8 @@ pub fn flat_stretch(fitted: Curve, near: Reading, far: Reading, tape: Tape) -> S
 
   spec place = printed_place(fitted.readings.map(reading => reading.distance))
   claim if tape is :feet {
-    tape.is_nearest(result.near, near.spot(), place)
-      and tape.is_nearest(result.far, far.spot(), place)
+    is_nearest_in_range(fitted, result.near, near.spot(), place)
+      and is_nearest_in_range(fitted, result.far, far.spot(), place)
   }
 
   // A stretch never looks like one distance.
@@ -204,8 +241,8 @@ pub fn flat_stretch(fitted: Curve, near: Reading, far: Reading, tape: Tape) -> S
 
   last = Int(distance_place(fitted))
   Stretch {
-    near: tape.rounded(ticks.of(near.distance), last),
-    far: tape.rounded(ticks.of(far.distance), last),
+    near: in_feet(fitted, ticks.of(near.distance), last),
+    far: in_feet(fitted, ticks.of(far.distance), last),
   }
 }
 

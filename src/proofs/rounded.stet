@@ -228,14 +228,37 @@ pub proof fn distance_is_within_half_a_place(
   curve.crosses_once(fitted, aperture, gain, spot)
 }
 
-// In feet, that holds at the 18th place too.
+// In feet, that holds at the 18th place too, except toward an end of the range as a refusal shows
+// it. Even there, the curve has the f-number less than one place away.
 pub proof fn feet_are_within_half_a_place(fitted: Curve, aperture: Number, gain: Gain, spot: Int) {
   require distance_for(fitted, aperture, gain, :feet) succeeds
 
-  spec printed = Tape.feet.ticks(distance_for(fitted, aperture, gain, :feet))
+  spec feet = distance_for(fitted, aperture, gain, :feet)
+  spec printed = Tape.feet.ticks(feet)
   spec place = Tape.feet.ticks(printed_place(fitted.readings.map(reading => reading.distance)))
-  claim if 2 * (printed - spot) > place { fitted.is_above(spot, aperture, gain) }
-  claim if 2 * (spot - printed) >= place { fitted.is_below(spot, aperture, gain) }
+  spec range = distance_range(fitted, :feet)
+  claim if printed - spot >= place or (2 * (printed - spot) > place and feet != range.near) {
+    fitted.is_above(spot, aperture, gain)
+  }
 
+  claim if spot - printed >= place or (2 * (spot - printed) >= place and feet != range.far) {
+    fitted.is_below(spot, aperture, gain)
+  }
+
+  answer = fitted.distance_for(aperture, gain).value()
+  last = printed_place(fitted.readings.map(reading => reading.distance))
+  prove fitted.is_in_range(answer)
+  prove is_nearest_in_range(fitted, feet, answer, last)
+  prove -place < printed - answer < place
+  if feet != range.near {
+    a_place_apart(min(range.near, feet), max(range.near, feet), last)
+  }
+
+  if feet != range.far {
+    a_place_apart(min(range.far, feet), max(range.far, feet), last)
+  }
+
+  prove feet == range.near or 2 * (printed - answer) <= place
+  prove feet == range.far or 2 * (answer - printed) < place
   curve.crosses_once(fitted, aperture, gain, spot)
 }
