@@ -59,6 +59,8 @@ falls off faster near the flash than the curve can tell from readings that are f
   input.
 - A line ends at LF, CR LF, CR, a vertical tab or a form feed, or at Unicode's NEL, line separator or
   paragraph separator. A file may mix them.
+- The last line needs no line ending, so a file that was cut short is read as it stands, with no
+  warning. If `iso 100` lost its last digit, it's read as ISO 10.
 - Distances are in any one unit, and can't be negative. F-numbers are above 0.
 - The lines can be in any order, and must cover at least two distances.
 - A reading that's repeated exactly counts once. Two different f-numbers at one distance are
@@ -78,8 +80,9 @@ falls off faster near the flash than the curve can tell from readings that are f
   - Full: 1 1.4 2 2.8 4 5.6 8 11 16 22 32 45 64.
   - Third adds: 1.1 1.2 1.6 1.8 2.2 2.5 3.2 3.5 4.5 5 6.3 7.1 9 10 13 14 18 20 25 29 36 40 51 57.
 - `card STEP` covers every whole multiple of STEP in the measured range. Each mark that any of them
-  gets has a line, with its first and last such distance. Those with no mark are left out. It takes
-  all the options, and uses full stops by default.
+  gets has a line, with its first and last such distance. It takes all the options, and uses full
+  stops by default. Where the f-number is below f/1 or above f/64 there's no mark, and the card leaves
+  out those distances without a warning.
 
 ## Feet
 **`--feet` is only for readings in metres.** The file doesn't give its unit, so with readings in any

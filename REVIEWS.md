@@ -1,4 +1,5 @@
 # Reviews
+The owner has settled all five questions below. README.md says what holds today.
 
 ## 2027-01-06, at 386b672: no bug found
 
