@@ -75,6 +75,7 @@ pub fn first_printed_as(
   proof readings_keep_order(fitted, gain, 2 * aperture - place)
   var near = start
   while near + 1 < readings.size and readings[near + 1].aperture != readings[near].aperture {
+    // No stretch has been passed over.
     invariant start <= near <= readings.size
     invariant every at in start..near { not is_flat_at(fitted, at) }
 
@@ -127,6 +128,7 @@ fn count_above(fitted: Curve, aperture: Number, gain: Gain, place: Int) -> Int {
 
   var low = 0, high = fitted.readings.size
   while low < high {
+    // The count is from `low` to `high`. Without this, the search for a proof is long.
     invariant 0 <= low <= high <= fitted.readings.size
     invariant low == 0 or reaches(fitted.readings[low - 1], gain, limit)
     invariant high == fitted.readings.size or not reaches(fitted.readings[high], gain, limit)

@@ -83,12 +83,14 @@ pub proof fn stays_level(curve: Curve, near: Reading, far: Reading, spot: Ticks,
   start = curve.readings[at]
   height_is_within_step(start.aperture, curve.cubic(at), spot.value() - start.spot())
   exact = height(start.aperture, curve.cubic(at), spot.value() - start.spot())
-  if spot.value() == curve.readings[at + 1].spot() {
-    prove curve.readings[at + 1].aperture == near.aperture
+
+  // Either `spot` is on a reading at one end of its step, or the whole step is level.
+  end = curve.readings[at + 1]
+  if spot.value() == end.spot() {
+    prove end.aperture == near.aperture
     prove exact.top == near.aperture * exact.bottom
   } else {
-    prove start.aperture == near.aperture and curve.readings[at + 1].aperture == near.aperture
-      or spot.value() == start.spot()
+    prove spot.value() == start.spot() or start.aperture == near.aperture == end.aperture
     prove exact.top == near.aperture * exact.bottom
   }
 

@@ -36,12 +36,6 @@ pub proof fn reaches_less(square: Fraction, low: Int, high: Int) {
   claim if low <= high and reaches(square, high) { reaches(square, low) }
 }
 
-pub proof fn reaches_grows(low: Int, high: Int, gain: Gain, halves: Int) {
-  require 0 <= low <= high
-
-  claim if reaches(square_of(low, 1, gain), halves) { reaches(square_of(high, 1, gain), halves) }
-}
-
 // Which side of another multiple of `place` the nearest one is on.
 pub proof fn nearest_compares(square: Fraction, nearest: Int, other: Int, place: Int) {
   require square.bottom > 0, is_nearest(nearest, square, place), other % place == 0
@@ -49,12 +43,7 @@ pub proof fn nearest_compares(square: Fraction, nearest: Int, other: Int, place:
   claim (nearest > other) == reaches(square, 2 * other + place)
   claim (nearest >= other) == reaches(square, 2 * other - place)
 
-  prove nearest == other or nearest >= other + place or nearest <= other - place
-
   reaches_less(square, 2 * other + place, 2 * nearest - place)
-  reaches_less(square, 2 * other - place, 2 * nearest - place)
-  reaches_less(square, 2 * nearest + place, 2 * other + place)
-  reaches_less(square, 2 * nearest + place, 2 * other - place)
 }
 
 // The square grows with the metered f-number, and with the gain.
@@ -101,20 +90,13 @@ pub proof fn reaches_keeps_order(low: Fraction, high: Fraction, halves: Int) {
   require low.bottom > 0, high.bottom > 0, low.is_at_most(high)
 
   claim if reaches(low, halves) { reaches(high, halves) }
-
-  fraction.order_is_transitive(Fraction { top: halves * halves, bottom: 4 }, low, high)
 }
 
+// More light never rounds a metered f-number down a place, nor less light up.
 pub proof fn gain_moves_a_whole_root(metered: Int, gain: Gain, place: Int) {
   require metered > 0, place > 0
 
   spec square = square_of(metered, 1, gain)
   claim if gain.top >= gain.bottom { reaches(square, 2 * metered - place) }
   claim if gain.top <= gain.bottom { not reaches(square, 2 * metered + place) }
-
-  was = square_of(metered, 1, exposure.as_metered)
-  whole_root_reaches(metered, 2 * metered - place)
-  whole_root_reaches(metered, 2 * metered + place)
-  if gain.top >= gain.bottom { reaches_keeps_order(was, square, 2 * metered - place) }
-  if gain.top <= gain.bottom { reaches_keeps_order(square, was, 2 * metered + place) }
 }

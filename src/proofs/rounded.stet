@@ -171,7 +171,8 @@ pub proof fn flat_stretch_prints_as_given(
   once = here.rounded(place).value()
   curve.stays_level(fitted, near, far, spot, gain)
   root.reaches_keeps_order(here.square(), level, 2 * once - place)
-  root.reaches_keeps_order(level, here.square(), 2 * once + place)
+
+  // So rounding the curve here is the same as rounding the reading.
   prove root.is_nearest(once, level, place)
   if aperture % place == 0 { root.nearest_compares(level, once, aperture, place) }
 

@@ -6,8 +6,6 @@ proof fn readings_keep_order(fitted: Curve, gain: Gain, halves: Int) {
     every j in i + 1..fitted.readings.size {
       if reaches(fitted.readings[j], gain, halves) { reaches(fitted.readings[i], gain, halves) }
     }
-  } by {
-    root.reaches_grows(fitted.readings[j].aperture, fitted.readings[i].aperture, gain, halves)
   }
 }
 
@@ -24,8 +22,4 @@ pub proof fn is_found(
   require near.distance < far.distance, near.aperture == far.aperture
 
   claim if prints_as(near, aperture, gain, place) { any_prints_as(fitted, aperture, gain, place) }
-
-  prove every at in 0..fitted.readings.size {
-    if fitted.readings[at] == near { is_flat_at(fitted, at) }
-  }
 }
