@@ -90,7 +90,7 @@ other you'd get wrong answers, and no warning. It takes no value, follows any co
 the other options. The distances that you give and get are then in feet, of exactly 0.3048 metres.
 - `aperture` takes its distance in feet. `card` takes its STEP in feet, and prints exact multiples.
 - `distance` converts first, and then rounds to the nearest, at as many places as it has in metres.
-  If the nearest is outside the measured range, it prints that end of the range, as a refusal shows it.
+  If the nearest is outside the measured range, it prints that end, as a refusal shows it.
 - Refusals give the measured range or a flat stretch in feet, to those same places. The range is
   rounded inward, and a stretch's ends as `distance` rounds. Rejected readings are still quoted in
   metres, so that you can find the line.
@@ -174,8 +174,9 @@ your question and options, and printing the result are only tested.
 
 The proofs take their definitions as given. The main ones for a reviewer to read are the slopes in
 src/pchip.stet (with the arithmetic in src/fraction.stet), `Cubic.hermite` in src/cubic.stet,
-`printed_place` and `is_nearest_in_range` in src/rounded.stet, the spec functions in src/root.stet and src/ticks.stet (which
-has the length of a foot), and the lists of marks in src/marks.stet.
+`printed_place` and `is_nearest_in_range` in src/rounded.stet, the spec functions in
+src/stretches.stet, src/root.stet and src/ticks.stet (which has the length of a foot), and the lists
+of marks in src/marks.stet.
 
 ## What's only tested
 - That those definitions are the right ones. Answers are compared with worked examples, and with a

@@ -30,8 +30,8 @@ test "$(wc -l < card)" -eq 37
 grep -q '^f/1: .* to 3280839.895013123359580052$' card
 
 # Half a million flat stretches. In this light, f/16 to f/47 all print as f/0.001.
-awk 'BEGIN { for (i = 0; i < 1000000; i++) print i, 500000 - int(i / 2); print "iso 1000000\npower 1" }' \
-  > steps
+awk 'BEGIN { for (i = 0; i < 1000000; i++) print i, 500000 - int(i / 2) }' > steps
+printf 'iso 1000000\npower 1\n' >> steps
 code=0
 "$PROGRAM" steps distance 0.001 --iso 1 --power 1/1000 2> err || code=$?
 test "$code" = 1
