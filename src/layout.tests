@@ -1,5 +1,5 @@
 // However a file's lines are ended and commented, the command reads the lines that an editor shows.
-import extra/ucd/breaks
+import unicode
 import server/scenarios { CommandResult, run_command }
 import ./main
 
@@ -14,13 +14,12 @@ table Ending          | characters: Str {
   paragraph_separator | "\u{2029}"
 }
 
-// A list that's written by hand can miss one, so this asks Unicode's rules about every character.
-test "the endings here are all those at which Unicode has to break a line" {
+// A list that's written by hand can miss one, so this asks Unicode's tables about every character.
+test "the endings here are all of Unicode's white space that isn't a space or a tab" {
   var endings = List<Text>()
   for code in 0..=0x10ffff {
     character = Char.of(u32(code)) else continue
-    first = breaks.line_segments("{character}.").first() else panic("the text isn't empty")
-    if first.break_kind is :mandatory and not first.text.ends_with(".") {
+    if character.is_space() and character != '\t' and unicode.category(character).label != "Zs" {
       endings.push("{character}")
     }
   }
