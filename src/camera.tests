@@ -1,35 +1,11 @@
 // These tests run the real main, with camera settings.
-import server/scenarios { CommandResult, run_command }
-import ./main
-
-const studio = "iso 100\npower 1/4\n1 22\n1.5 16\n2 11\n3 8\n3.5 8\n5 5.6\n"
-const iso_only = "1 8\n2 6\nISO,200 # metered\n3 6\n4 4\n"
-
-fn with_tool(scene: fn()) {
-  scenarios.run(
-    main.main,
-    autostart: false,
-    files: [("studio", studio), ("iso_only", iso_only)],
-    scene,
-  )
-}
-
-fn answered(text: Str) -> CommandResult { CommandResult { stdout: "{text}\n" } }
-
-fn stopped(exit_code: u8, message: Str) -> CommandResult {
-  CommandResult { exit_code, stderr: "flashmeter: {message}\n" }
-}
-
-fn outside(aperture: Str, range: Str) -> CommandResult {
-  stopped(1, "f/{aperture} is outside the measured range, {range}")
-}
-
-fn flat(aperture: Str, ends: Str) -> CommandResult {
-  stopped(1, "f/{aperture} has no single distance: the curve is flat from {ends}")
+import server/scenarios { run_command }
+import ./command_tests/helpers {
+  answered, aperture_outside, distance_outside, flat, stopped, with_tool,
 }
 
 test "both questions are answered at the new settings" with scenarios {
-  with_tool(() => {
+  with_tool([:studio, :iso_only], () => {
     expect run_command("studio aperture 2.5 --iso 400 --power 1/8") == answered("f/12.5672")
     expect run_command("studio aperture 1 --power 1") == answered("f/44")
     expect run_command("iso_only aperture 1 --iso 50") == answered("f/4")
@@ -39,15 +15,14 @@ test "both questions are answered at the new settings" with scenarios {
 }
 
 test "a flat stretch is refused at its new f-number" with scenarios {
-  with_tool(() => {
-    expect run_command("studio distance 16 --iso 400")
-      == stopped(1, "f/16 has no single distance: the curve is flat from 3 to 3.5")
+  with_tool([:studio], () => {
+    expect run_command("studio distance 16 --iso 400") == flat("16", "3 to 3.5")
     expect run_command("studio distance 8 --iso 25").exit_code == 0
   })
 }
 
 test "the f-number that's printed along a flat stretch is refused, and no other is" with scenarios {
-  with_tool(() => {
+  with_tool([:studio], () => {
     expect run_command("studio aperture 3.25 --iso 200") == answered("f/11.3137")
     expect run_command("studio distance 11.3137 --iso 200") == flat("11.3137", "3 to 3.5")
     expect run_command("studio distance 5.6569 --power 1/8") == flat("5.6569", "3 to 3.5")
@@ -92,37 +67,37 @@ test "f/0 doesn't match a flat stretch that's too dim to print" with scenarios {
   with_tool(() => {
     dim = "iso 1000000\npower 1\n1 2\n2 1\n3 1"
     expect run_command("- distance 0 --iso 1 --power 1/16", input: dim)
-      == outside("0", "f/0.00025 to f/0.0005")
+      == aperture_outside("0", "f/0.00025 to f/0.0005")
   })
 }
 
 test "the range that's shown is at the new settings, and leaves out what was asked" with scenarios {
-  with_tool(() => {
+  with_tool([:studio], () => {
     // The range is 7.91959… to 31.11269…
     for aperture in ["31.1127", "7.91959", "0", "-22"] {
       expect run_command("studio distance {aperture} --iso 200")
-        == outside(aperture, "f/7.9196 to f/31.1126")
+        == aperture_outside(aperture, "f/7.9196 to f/31.1126")
     }
 
     expect run_command("- distance 1 --iso 1000000", input: "iso 1\n1 9e17\n2 2e17")
-      == outside("1", "f/200000000000000000000 to f/900000000000000000000")
+      == aperture_outside("1", "f/200000000000000000000 to f/900000000000000000000")
   })
 }
 
 test "a range that's too narrow for an answer's places gets more" with scenarios {
   with_tool(() => {
     expect run_command("- distance 1 --iso 1", input: "iso 1000000\npower 1\n1 2\n2 1")
-      == outside("1", "f/0.001 to f/0.002")
+      == aperture_outside("1", "f/0.001 to f/0.002")
     expect run_command("- distance 1 --iso 1 --power 1/16", input: "iso 1000000\npower 1\n1 2\n2 1")
-      == outside("1", "f/0.00025 to f/0.0005")
+      == aperture_outside("1", "f/0.00025 to f/0.0005")
 
     // A level curve is at √2, between these two.
     (below, above) = ("1.414213562373095048", "1.414213562373095049")
     level = "iso 1\n1 1\n2 1"
     expect run_command("- distance {below} --iso 2", input: level)
-      == outside(below, "f/{above} to f/{above}")
+      == aperture_outside(below, "f/{above} to f/{above}")
     expect run_command("- distance {above} --iso 2", input: level)
-      == outside(above, "f/{below} to f/{below}")
+      == aperture_outside(above, "f/{below} to f/{below}")
   })
 }
 
@@ -138,7 +113,7 @@ test "an f-number that can't be printed is refused" with scenarios {
 test "a setting that wasn't metered is refused, and named" with scenarios {
   iso = "--iso needs the readings to have a line such as: iso 100"
   power = "--power needs the readings to have a line such as: power 1/4"
-  with_tool(() => {
+  with_tool([:iso_only], () => {
     expect run_command("iso_only aperture 2.5 --power 1/2") == stopped(1, power)
     expect run_command("iso_only distance 99 --iso 400 --power 1") == stopped(1, power)
     expect run_command("- aperture 1 --iso 100", input: "power 1\n1 8\n2 4") == stopped(1, iso)
@@ -149,7 +124,7 @@ test "a setting that wasn't metered is refused, and named" with scenarios {
 }
 
 test "a bad setting is a mistake on the command line, whatever the file holds" with scenarios {
-  with_tool(() => {
+  with_tool([:studio, :iso_only], () => {
     for iso in ["0", "-100", "1000001", "100.5", "auto"] {
       expect run_command("- aperture 2 --iso {iso}", input: "x")
         == stopped(2, "the ISO must be a whole number from 1 to 1000000")
@@ -165,19 +140,18 @@ test "a bad setting is a mistake on the command line, whatever the file holds" w
 }
 
 test "if an option is given twice, the last one counts" with scenarios {
-  with_tool(() => {
+  with_tool([:studio], () => {
     expect run_command("studio aperture 1 --iso 25 --iso 400") == answered("f/44")
   })
 }
 
 test "--stops gives a lens's mark" with scenarios {
-  with_tool(() => {
+  with_tool([:studio, :iso_only], () => {
     expect run_command("studio aperture 2.5 --stops third") == answered("f/9")
     expect run_command("studio aperture 2.5 --stops full") == answered("f/8")
     expect run_command("studio aperture 5 --stops full") == answered("f/5.6")
     expect run_command("iso_only aperture 2.5 --iso 400 --stops third") == answered("f/9")
-    expect run_command("studio aperture 5.1 --stops full")
-      == stopped(1, "distance 5.1 is outside the measured range, 1 to 5")
+    expect run_command("studio aperture 5.1 --stops full") == distance_outside("5.1", "1 to 5")
   })
 }
 
@@ -193,7 +167,7 @@ test "a mark is chosen from the unrounded f-number" with scenarios {
 }
 
 test "an f-number with no mark is refused, and never shown as if it had one" with scenarios {
-  with_tool(() => {
+  with_tool([:studio], () => {
     expect run_command("studio aperture 1 --iso 1600 --stops full")
       == stopped(1, "f/88 has no mark: it's outside f/1 to f/64")
     expect run_command("- aperture 0.999999 --stops third", input: "0 65\n1 64")
@@ -204,7 +178,7 @@ test "an f-number with no mark is refused, and never shown as if it had one" wit
 }
 
 test "--stops has to be full or third, and isn't for distance" with scenarios {
-  with_tool(() => {
+  with_tool([:studio], () => {
     expect run_command("studio aperture 2 --stops half").exit_code == 2
     expect run_command("studio distance 11 --stops full")
       == stopped(2, "--stops can't be used with distance")
@@ -212,7 +186,7 @@ test "--stops has to be full or third, and isn't for distance" with scenarios {
 }
 
 test "a card has a line for each mark, in full stops by default" with scenarios {
-  with_tool(() => {
+  with_tool([:studio], () => {
     expect run_command("studio card 0.1") == answered("""
       f/22: 1 to 1.2
       f/16: 1.3 to 1.7
@@ -224,7 +198,7 @@ test "a card has a line for each mark, in full stops by default" with scenarios 
 }
 
 test "a card takes all three options, and leaves out distances with no mark" with scenarios {
-  with_tool(() => {
+  with_tool([:studio], () => {
     expect run_command("studio card 0.5 --iso 400 --power 1 --stops third") == answered("""
       f/64: 1.5
       f/45: 2
@@ -256,7 +230,7 @@ test "the tiniest step gives each mark's exact ends" with scenarios {
 }
 
 test "a card with no lines is refused" with scenarios {
-  with_tool(() => {
+  with_tool([:studio], () => {
     expect run_command("studio card 6") == stopped(
       1,
       "the card has no lines: no multiple of 6 from 1 to 5 has a mark from f/1 to f/64",
@@ -269,7 +243,7 @@ test "a card with no lines is refused" with scenarios {
 }
 
 test "a card's step has to be a number above 0" with scenarios {
-  with_tool(() => {
+  with_tool([:studio], () => {
     for step in ["0", "-0.5"] {
       expect run_command("studio card {step}") == stopped(2, "the step must be above 0")
     }

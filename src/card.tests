@@ -1,8 +1,8 @@
 // Compares a card with asking for the mark at each multiple, through the real main.
 import server/scenarios { run_command }
+import ./command_tests/helpers { with_tool }
 import ./curve { Reading }
 import ./exposure { as_metered }
-import ./main
 
 // Distances are in tenths. The f-numbers go past both ends of the marks, at these settings.
 type Small = Int where 1 <= it <= 8
@@ -35,7 +35,7 @@ test "a card has just the marks that `aperture --stops` gives" (
   input = file_text(points)
   (flag, per_metre) = if in_feet { (" --feet", 4) } else { ("", 1) }
   options = "--stops {stops.name} --iso {iso} --power 1/{divisor}{flag}"
-  scenarios.run(main.main, autostart: false, () => {
+  with_tool(() => {
     var distances = Map<Text, List<Text>>()
     for multiple in 0..=per_metre * points.sum(point => point.gap) / step + 1 {
       distance = tenths(multiple * step)
@@ -65,7 +65,7 @@ test "settings that cancel out change no answer or refusal" (
   factor: Small,
 ) with scenarios {
   input = file_text(points)
-  scenarios.run(main.main, autostart: false, () => {
+  with_tool(() => {
     for question in [
       "aperture {tenths(asked % 20)}",
       "aperture {tenths(asked % 20)} --stops third",
@@ -88,7 +88,7 @@ test "a place gets the same f-number and mark, in feet or in metres" (
   iso: Small,
 ) with scenarios {
   input = file_text(points)
-  scenarios.run(main.main, autostart: false, () => {
+  with_tool(() => {
     for options in ["--iso 4", "--iso {iso}", "--iso {iso} --stops {stops.name}"] {
       feet = run_command("- aperture {asked}e-2 --feet {options}", input: input)
       metres = run_command("- aperture {asked * 3048}e-6 {options}", input: input)

@@ -1,28 +1,9 @@
 // These tests run the real main, with --feet.
-import server/scenarios { CommandResult, run_command }
-import ./main
-
-const studio = "iso 100\npower 1/4\n1 22\n1.5 16\n2 11\n3 8\n3.5 8\n5 5.6\n"
-
-// These are at 3, 5, 10 and 20 feet.
-const hall = "power 1/2\n0.9144 16\n1.524 8\n3.048 8\n6.096 4\n"
-
-fn with_tool(scene: fn()) {
-  scenarios.run(main.main, autostart: false, files: [("studio", studio), ("hall", hall)], scene)
-}
-
-fn answered(text: Str) -> CommandResult { CommandResult { stdout: "{text}\n" } }
-
-fn stopped(exit_code: u8, message: Str) -> CommandResult {
-  CommandResult { exit_code, stderr: "flashmeter: {message}\n" }
-}
-
-fn outside(distance: Str, range: Str) -> CommandResult {
-  stopped(1, "distance {distance} is outside the measured range, {range}")
-}
+import server/scenarios { run_command }
+import ./command_tests/helpers { answered, distance_outside, flat, stopped, with_tool }
 
 test "aperture takes feet, with any other options" with scenarios {
-  with_tool(() => {
+  with_tool([:studio, :hall], () => {
     expect run_command("studio aperture 8 --feet") == answered("f/9.097")
     expect run_command("studio aperture 6 --iso 200 --feet --stops third") == answered("f/18")
     expect run_command("hall aperture 3 --feet") == answered("f/16")
@@ -42,14 +23,14 @@ test "a distance in feet isn't rounded on its way to metres" with scenarios {
 }
 
 test "distance answers in feet" with scenarios {
-  with_tool(() => {
+  with_tool([:studio, :hall], () => {
     expect run_command("studio distance f/13 --feet") == answered("5.7788")
     expect run_command("hall distance 2 --feet --power 1/8") == answered("20")
   })
 }
 
 test "a distance in feet is the nearest, unless that's outside the measured range" with scenarios {
-  with_tool(() => {
+  with_tool([:studio], () => {
     // The readings run from 3.280839… to 16.404199… feet.
     expect run_command("studio distance 22 --feet") == answered("3.2809")
     expect run_command("studio distance 21.99999 --feet") == answered("3.2809")
@@ -66,15 +47,13 @@ test "a distance in feet is the nearest, unless that's outside the measured rang
 test "a flat stretch's ends in feet stay inside the measured range too" with scenarios {
   with_tool(() => {
     ends = "1 8\n1.5 8\n3 4\n5 4"
-    expect run_command("- distance 8 --feet", input: ends)
-      == stopped(1, "f/8 has no single distance: the curve is flat from 3.2809 to 4.9213")
-    expect run_command("- distance 4 --feet", input: ends)
-      == stopped(1, "f/4 has no single distance: the curve is flat from 9.8425 to 16.4041")
+    expect run_command("- distance 8 --feet", input: ends) == flat("8", "3.2809 to 4.9213")
+    expect run_command("- distance 4 --feet", input: ends) == flat("4", "9.8425 to 16.4041")
   })
 }
 
 test "a card is in feet" with scenarios {
-  with_tool(() => {
+  with_tool([:studio, :hall], () => {
     expect run_command("studio card 1 --feet")
       == answered("f/22: 4\nf/16: 5\nf/11: 6 to 7\nf/8: 8 to 14\nf/5.6: 15 to 16")
     expect run_command("hall card 2.5 --feet --power 1/8 --stops third")
@@ -85,13 +64,11 @@ test "a card is in feet" with scenarios {
 }
 
 test "refusals give their distances in feet" with scenarios {
-  with_tool(() => {
-    expect run_command("hall aperture 2 --feet") == outside("2", "3 to 20")
-    expect run_command("hall aperture -4 --feet --stops full") == outside("-4", "3 to 20")
-    expect run_command("hall distance 8 --feet")
-      == stopped(1, "f/8 has no single distance: the curve is flat from 5 to 10")
-    expect run_command("studio distance 8 --feet")
-      == stopped(1, "f/8 has no single distance: the curve is flat from 9.8425 to 11.4829")
+  with_tool([:studio, :hall], () => {
+    expect run_command("hall aperture 2 --feet") == distance_outside("2", "3 to 20")
+    expect run_command("hall aperture -4 --feet --stops full") == distance_outside("-4", "3 to 20")
+    expect run_command("hall distance 8 --feet") == flat("8", "5 to 10")
+    expect run_command("studio distance 8 --feet") == flat("8", "9.8425 to 11.4829")
     expect run_command("studio card 16.4042 --feet") == stopped(
       1,
       "the card has no lines: no multiple of 16.4042 from 3.2809 to 16.4041 has a mark from f/1 to f/64",
@@ -100,16 +77,16 @@ test "refusals give their distances in feet" with scenarios {
 }
 
 test "the range in feet is judged exactly, and is shown without what was asked" with scenarios {
-  with_tool(() => {
+  with_tool([:studio, :hall], () => {
     for distance in ["3.2808", "3.280839895013123359", "16.404199475065616798", "16.4042"] {
       expect run_command("studio aperture {distance} --feet")
-        == outside(distance, "3.2809 to 16.4041")
+        == distance_outside(distance, "3.2809 to 16.4041")
     }
 
     expect run_command("studio aperture 3.28083989501312336 --feet") == answered("f/22")
     expect run_command("studio aperture 16.404199475065616797 --feet") == answered("f/5.6")
     for distance in ["2.999999999999999999", "20.000000000000000001"] {
-      expect run_command("hall aperture {distance} --feet") == outside(distance, "3 to 20")
+      expect run_command("hall aperture {distance} --feet") == distance_outside(distance, "3 to 20")
     }
   })
 }
@@ -145,7 +122,7 @@ test "--feet is refused if the farthest reading has 19 digits in feet" with scen
 }
 
 test "--feet takes no value" with scenarios {
-  with_tool(() => {
+  with_tool([:studio], () => {
     for option in ["--feet 1", "--feet=1", "--feet=true"] {
       expect run_command("studio aperture 8 {option}").exit_code == 2
     }

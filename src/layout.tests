@@ -1,7 +1,7 @@
 // However a file's lines are ended and commented, the command reads the lines that an editor shows.
 import unicode
-import server/scenarios { CommandResult, run_command }
-import ./main
+import server/scenarios { run_command }
+import ./command_tests/helpers { answered, stopped, with_tool }
 
 table Ending          | characters: Str {
   lf                  | "\n"
@@ -63,20 +63,18 @@ fn file_text(lines: [Line]) -> Text {
 
 test "every reading counts, and no comment does" (lines: Lines) with scenarios {
   input = file_text(lines) + "7 2\n8 1"
-  scenarios.run(main.main, autostart: false, () => {
+  with_tool(() => {
     for at, line in lines {
       outcome = run_command("- aperture {at + 1}", input: input)
-      measured = CommandResult { stdout: "f/{aperture_on(at + 1)}\n" }
+      measured = answered("f/{aperture_on(at + 1)}")
       expect (outcome == measured) == line.has_reading
     }
   })
 }
 
 test "a message counts lines as an editor does" (lines: Lines) with scenarios {
-  scenarios.run(main.main, autostart: false, () => {
-    expect run_command("- aperture 1", input: file_text(lines) + "7 x") == CommandResult {
-      exit_code: 3,
-      stderr: "flashmeter: line {lines.size + 1}: the f-number isn't a number\n",
-    }
+  with_tool(() => {
+    expect run_command("- aperture 1", input: file_text(lines) + "7 x")
+      == stopped(3, "line {lines.size + 1}: the f-number isn't a number")
   })
 }

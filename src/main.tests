@@ -1,33 +1,16 @@
 // These tests run the real main on a simulated machine.
-import server/scenarios { CommandResult, run_command }
-
-const studio = """
-  # metres, f-number
-  1 16
-  2 8
-
-  3 8
-  4 8
-  6 4
-  """
-
-fn with_tool(scene: fn()) {
-  scenarios.run(main, autostart: false, files: [("studio", studio)], scene)
-}
-
-fn answered(text: Str) -> CommandResult { CommandResult { stdout: "{text}\n" } }
-
-fn stopped(exit_code: u8, message: Str) -> CommandResult {
-  CommandResult { exit_code, stderr: "flashmeter: {message}\n" }
+import server/scenarios { run_command }
+import ./command_tests/helpers {
+  answered, aperture_outside, distance_outside, flat, stopped, with_tool,
 }
 
 test "both questions are answered" with scenarios {
-  with_tool(() => {
-    expect run_command("studio aperture 1") == answered("f/16")
-    expect run_command("studio aperture 1.5") == answered("f/10.5")
-    expect run_command("studio aperture 3.7") == answered("f/8")
-    expect run_command("studio distance 10.5") == answered("1.5")
-    expect run_command("studio distance f/4") == answered("6")
+  with_tool([:no_settings], () => {
+    expect run_command("no_settings aperture 1") == answered("f/16")
+    expect run_command("no_settings aperture 1.5") == answered("f/10.5")
+    expect run_command("no_settings aperture 3.7") == answered("f/8")
+    expect run_command("no_settings distance 10.5") == answered("1.5")
+    expect run_command("no_settings distance f/4") == answered("6")
   })
 }
 
@@ -42,7 +25,7 @@ test "a comment ends at a carriage return, and hides no reading after it" with s
     expect run_command("- aperture 2", input: "1 22 # near\r2 11\n4 5.6\n") == answered("f/11")
     expect run_command("- aperture 2", input: "# metres\r1,22\r2,11\r") == answered("f/11")
     expect run_command("- distance 8", input: "1 22\n2 8 # wall\r3 8\n4 5.6\n")
-      == stopped(1, "f/8 has no single distance: the curve is flat from 2 to 3")
+      == flat("8", "2 to 3")
     expect run_command("- aperture 3", input: "1 22\n2 8 # wall\r3 16\n4 5.6\n") == stopped(
       3,
       "the f-number rises with distance, from f/8 at 2 (line 2) to f/16 at 3 (line 3)",
@@ -70,22 +53,20 @@ test "a vertical tab or a form feed ends a line, and its comment" with scenarios
 }
 
 test "a flat stretch is refused, and is the reason" with scenarios {
-  with_tool(() => {
-    expect run_command("studio distance 8.0")
-      == stopped(1, "f/8 has no single distance: the curve is flat from 2 to 4")
+  with_tool([:no_settings], () => {
+    expect run_command("no_settings distance 8.0") == flat("8", "2 to 4")
   })
 }
 
 test "a question outside the measured range is refused, however close" with scenarios {
-  with_tool(() => {
+  with_tool([:no_settings], () => {
     for distance in ["0.999999999999999999", "6.000000000000000001", "0", "-2"] {
-      expect run_command("studio aperture {distance}")
-        == stopped(1, "distance {distance} is outside the measured range, 1 to 6")
+      expect run_command("no_settings aperture {distance}") == distance_outside(distance, "1 to 6")
     }
 
     for aperture in ["3.999999999999999999", "16.000000000000000001", "0"] {
-      expect run_command("studio distance {aperture}")
-        == stopped(1, "f/{aperture} is outside the measured range, f/4 to f/16")
+      expect run_command("no_settings distance {aperture}")
+        == aperture_outside(aperture, "f/4 to f/16")
     }
   })
 }
@@ -145,13 +126,19 @@ test "the first bad line is reported, ahead of any contradiction" with scenarios
 }
 
 test "mistakes on the command line" with scenarios {
-  with_tool(() => {
-    expect run_command("studio aperture f/8") == stopped(2, "the distance isn't a number")
-    expect run_command("studio distance nan") == stopped(2, "the f-number isn't a number")
-    expect run_command("studio aperture 6.0000000000000000001")
+  with_tool([:no_settings], () => {
+    expect run_command("no_settings aperture f/8") == stopped(2, "the distance isn't a number")
+    expect run_command("no_settings distance nan") == stopped(2, "the f-number isn't a number")
+    expect run_command("no_settings aperture 6.0000000000000000001")
       == stopped(2, "the distance has more than 18 decimal places")
     expect run_command("missing aperture 1") == stopped(2, "\"missing\": no such file or folder")
-    for arguments in ["", "studio", "studio aperture", "studio iso 100", "studio aperture 1 2"] {
+    for arguments in [
+      "",
+      "no_settings",
+      "no_settings aperture",
+      "no_settings iso 100",
+      "no_settings aperture 1 2",
+    ] {
       expect run_command(arguments).exit_code == 2
     }
 

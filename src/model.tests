@@ -1,10 +1,10 @@
 // Compares the program with PCHIP as textbooks give it, in floats, and with a plain search for
 // contradictions. The models share no code with the program, and the first allows for data that
 // rises, as the general method does.
-import server/scenarios { CommandResult, run_command }
+import server/scenarios { run_command }
+import ./command_tests/helpers { answered, stopped, with_tool }
 import ./curve { Curve, Reading }
 import ./exposure { Iso, PowerDivisor }
-import ./main
 import ./number
 import ./ticks
 
@@ -105,7 +105,7 @@ test "the command prints the model's f-number" (
 ) with scenarios {
   (xs, ys) = points(first, rest)
   x = pick(xs, interval, share)
-  scenarios.run(main.main, autostart: false, () => {
+  with_tool(() => {
     outcome = run_command("- aperture {x}", input: file_text(xs, ys))
     expect outcome.exit_code == 0
     expect (float(outcome.stdout.trim_prefix("f/")) - pchip(xs, ys, x)).abs() <= printing_error
@@ -120,7 +120,7 @@ test "the command prints the model's distance, or its flat stretch" (
 ) with scenarios {
   (xs, ys) = points(first, rest)
   y = pick(ys, interval, share)
-  scenarios.run(main.main, autostart: false, () => {
+  with_tool(() => {
     outcome = run_command("- distance {y}", input: file_text(xs, ys))
     if ys.find(y) is some(near) and ys.find_last(y) is some(far) and near < far {
       expect outcome.exit_code == 1 and outcome.stdout == ""
@@ -147,7 +147,7 @@ test "in feet, the command prints the model's f-number" (
   // Floats can't say which side of a reading a distance is on, so this one is well inside its step.
   at = Int(interval) % (xs.size - 1)
   x = xs[at] + (xs[at + 1] - xs[at]) * (F64(share) + 0.5) / 256.0
-  scenarios.run(main.main, autostart: false, () => {
+  with_tool(() => {
     outcome = run_command("- aperture {(x / foot).to_fixed(18)} --feet", input: file_text(xs, ys))
     expect outcome.exit_code == 0
     expect (float(outcome.stdout.trim_prefix("f/")) - pchip(xs, ys, x)).abs() <= printing_error
@@ -162,7 +162,7 @@ test "in feet, the command prints the model's distance, or its flat stretch" (
 ) with scenarios {
   (xs, ys) = points(first, rest)
   y = pick(ys, interval, share)
-  scenarios.run(main.main, autostart: false, () => {
+  with_tool(() => {
     outcome = run_command("- distance {y} --feet", input: file_text(xs, ys))
     if ys.find(y) is some(near) and ys.find_last(y) is some(far) and near < far {
       expect outcome.exit_code == 1 and outcome.stdout == ""
@@ -200,7 +200,7 @@ test "at new settings, the command prints the model's f-number, unless that's 0"
 ) with scenarios {
   (xs, ys) = points(first, rest)
   x = pick(xs, interval, share)
-  scenarios.run(main.main, autostart: false, () => {
+  with_tool(() => {
     outcome =
       run_command("- aperture {x} {shoot.options()}", input: file_text(xs, ys) + shoot.lines())
     is_refused = outcome.exit_code == 1 and outcome.stderr.contains("would print as 0")
@@ -227,7 +227,7 @@ test "at new settings, the command prints the model's distance, or its flat stre
 
   asked = (y * shoot.factor()).to_fixed(18)
   input = file_text(xs, ys) + shoot.lines()
-  scenarios.run(main.main, autostart: false, () => {
+  with_tool(() => {
     outcome = run_command("- distance {asked} {shoot.options()}", input: input)
 
     // In dim light, it can be just what's printed along a flat stretch that's close by.
@@ -288,14 +288,13 @@ fn rejection(file: [Point]) -> Text? {
 test "the command rejects the files that the model does, and names the same lines" (file: SmallFile)
     with scenarios {
   input = file.map(point => "{point.distance} {point.aperture}\n").join("")
-  scenarios.run(main.main, autostart: false, () => {
+  with_tool(() => {
     if rejection(file) is some(message) {
-      expect run_command("- aperture 1", input: input)
-        == CommandResult { exit_code: 3, stderr: "flashmeter: {message}\n" }
+      expect run_command("- aperture 1", input: input) == stopped(3, message)
     } else {
       for point in file {
         expect run_command("- aperture {point.distance}", input: input)
-          == CommandResult { stdout: "f/{point.aperture}\n" }
+          == answered("f/{point.aperture}")
       }
     }
   })

@@ -1,6 +1,6 @@
 // These tests give the answer of one command to the other, as a photographer would.
-import server/scenarios { CommandResult, run_command }
-import ./main
+import server/scenarios { run_command }
+import ./command_tests/helpers { flat, with_tool }
 
 // Reading n is at distance n. Small falls make flat stretches that print alike in dim light.
 type Fall = Int where 0 <= it <= 3
@@ -38,8 +38,8 @@ fn Stretch.equals(self, thousandths: Int, shoot: Shoot) -> Bool {
   (1000 * @aperture).pow(2) * shoot.times == thousandths.pow(2) * shoot.over
 }
 
-fn f_number(thousandths: Int) -> Text {
-  "f/" + "{thousandths / 1000}.{(thousandths % 1000).zero_pad(3)}".without_trailing_zeros()
+fn decimal(thousandths: Int) -> Text {
+  "{thousandths / 1000}.{(thousandths % 1000).zero_pad(3)}".without_trailing_zeros()
 }
 
 test "an f-number is refused as flat just if a stretch equals it or prints as it" (
@@ -50,26 +50,22 @@ test "an f-number is refused as flat just if a stretch equals it or prints as it
   readings = List.filled_by(column.size, at => "{at + 1} {column[at]}\n").join("")
   input = "iso 500000\npower 1\n{readings}"
   flats = stretches(column)
-  scenarios.run(main.main, autostart: false, () => {
+  with_tool(() => {
     var printed = List<Text>()
-    for flat in flats {
-      printed.push(run_command("- aperture {flat.near}.5 {shoot.options}", input: input).stdout)
+    for stretch in flats {
+      printed.push(run_command("- aperture {stretch.near}.5 {shoot.options}", input: input).stdout)
     }
 
     // Ask for the two f-numbers that are on either side of each reading.
     for aperture in Set.of(column) {
       below = ((1000 * aperture).pow(2) * shoot.times / shoot.over).isqrt()
       for thousandths in [below, below + 1] {
-        asked = f_number(thousandths)
-        outcome = run_command("- distance {asked} {shoot.options}", input: input)
-        if (flats.find_where(flat => flat.equals(thousandths, shoot))
-              else printed.find("{asked}\n"))
+        asked = decimal(thousandths)
+        outcome = run_command("- distance f/{asked} {shoot.options}", input: input)
+        if (flats.find_where(stretch => stretch.equals(thousandths, shoot))
+              else printed.find("f/{asked}\n"))
             is some(at) {
-          reason = "the curve is flat from {flats[at].near} to {flats[at].far}"
-          expect outcome == CommandResult {
-            exit_code: 1,
-            stderr: "flashmeter: {asked} has no single distance: {reason}\n",
-          }
+          expect outcome == flat(asked, "{flats[at].near} to {flats[at].far}")
         } else {
           top = thousandths.pow(2) * shoot.over
           is_in_range = 1_000_000 * shoot.times <= top <= (1000 * column[0]).pow(2) * shoot.times
@@ -94,7 +90,7 @@ test "aperture takes every distance that any command gives" (
   input =
     List.filled_by(column.size, at => "{(start else 0) + gap * at}e-2 {column[at]}\n").join("")
   unit = if in_feet { "--feet" } else { "" }
-  scenarios.run(main.main, autostart: false, () => {
+  with_tool(() => {
     for question in [
       "distance {column[0]}",
       "distance {column[0] - 1}.999999999",
