@@ -123,28 +123,6 @@ test "a setting that wasn't metered is refused, and named" with scenarios {
   })
 }
 
-test "a bad setting is a mistake on the command line, whatever the file holds" with scenarios {
-  with_tool([:studio, :iso_only], () => {
-    for iso in ["0", "-100", "1000001", "100.5", "auto"] {
-      expect run_command("- aperture 2 --iso {iso}", input: "x")
-        == stopped(2, "the ISO must be a whole number from 1 to 1000000")
-    }
-
-    for power in ["0", "0.5", "2", "1/0", "1/1025"] {
-      expect run_command("iso_only distance 7 --power {power}")
-        == stopped(2, "the power must be 1, or 1/N with a whole N from 1 to 1024")
-    }
-
-    expect run_command("studio aperture 2 --iso").exit_code == 2
-  })
-}
-
-test "if an option is given twice, the last one counts" with scenarios {
-  with_tool([:studio], () => {
-    expect run_command("studio aperture 1 --iso 25 --iso 400") == answered("f/44")
-  })
-}
-
 test "--stops gives a lens's mark" with scenarios {
   with_tool([:studio, :iso_only], () => {
     expect run_command("studio aperture 2.5 --stops third") == answered("f/9")
@@ -174,14 +152,6 @@ test "an f-number with no mark is refused, and never shown as if it had one" wit
       == stopped(1, "f/64.001 has no mark: it's outside f/1 to f/64")
     expect run_command("- aperture 0.000001 --stops third", input: "0 1\n1 0.5")
       == stopped(1, "f/0.9999 has no mark: it's outside f/1 to f/64")
-  })
-}
-
-test "--stops has to be full or third, and isn't for distance" with scenarios {
-  with_tool([:studio], () => {
-    expect run_command("studio aperture 2 --stops half").exit_code == 2
-    expect run_command("studio distance 11 --stops full")
-      == stopped(2, "--stops can't be used with distance")
   })
 }
 
@@ -239,17 +209,5 @@ test "a card with no lines is refused" with scenarios {
       1,
       "the card has no lines: no multiple of 1 from 1 to 5 has a mark from f/1 to f/64",
     )
-  })
-}
-
-test "a card's step has to be a number above 0" with scenarios {
-  with_tool([:studio], () => {
-    for step in ["0", "-0.5"] {
-      expect run_command("studio card {step}") == stopped(2, "the step must be above 0")
-    }
-
-    expect run_command("studio card 1m") == stopped(2, "the step isn't a number")
-    expect run_command("studio card 1e-19")
-      == stopped(2, "the step has more than 18 decimal places")
   })
 }

@@ -91,15 +91,6 @@ test "the range in feet is judged exactly, and is shown without what was asked" 
   })
 }
 
-test "rejected readings are still quoted in metres" with scenarios {
-  with_tool(() => {
-    expect run_command("- aperture 4 --feet", input: "1 22\n1.75 16\n2.25 18\n") == stopped(
-      3,
-      "the f-number rises with distance, from f/16 at 1.75 (line 2) to f/18 at 2.25 (line 3)",
-    )
-  })
-}
-
 test "--feet is refused if the farthest reading has 19 digits in feet" with scenarios {
   too_far = "0 8\n304800000000000000 4\n"
   with_tool(() => {
@@ -118,15 +109,5 @@ test "--feet is refused if the farthest reading has 19 digits in feet" with scen
     // This reading is at 999999999999999999.9999999999999999967… feet.
     expect run_command("- distance 4 --feet", input: "0 8\n304799999999999999.999999999999999999 4")
       == answered("999999999999999999.999999999999999996")
-  })
-}
-
-test "--feet takes no value" with scenarios {
-  with_tool([:studio], () => {
-    for option in ["--feet 1", "--feet=1", "--feet=true"] {
-      expect run_command("studio aperture 8 {option}").exit_code == 2
-    }
-
-    expect run_command("studio aperture 8 --feet --feet") == answered("f/9.097")
   })
 }

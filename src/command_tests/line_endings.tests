@@ -1,7 +1,39 @@
 // However a file's lines are ended and commented, the command reads the lines that an editor shows.
 import unicode
 import server/scenarios { run_command }
-import ./command_tests/helpers { answered, stopped, with_tool }
+import ./helpers { answered, flat, stopped, with_tool }
+
+test "a comment ends at a carriage return, and hides no reading after it" with scenarios {
+  with_tool(() => {
+    expect run_command("- aperture 2", input: "1 22 # near\r2 11\n4 5.6\n") == answered("f/11")
+    expect run_command("- aperture 2", input: "# metres\r1,22\r2,11\r") == answered("f/11")
+    expect run_command("- distance 8", input: "1 22\n2 8 # wall\r3 8\n4 5.6\n")
+      == flat("8", "2 to 3")
+    expect run_command("- aperture 3", input: "1 22\n2 8 # wall\r3 16\n4 5.6\n") == stopped(
+      3,
+      "the f-number rises with distance, from f/8 at 2 (line 2) to f/16 at 3 (line 3)",
+    )
+  })
+}
+
+test "a vertical tab or a form feed ends a line, and its comment" with scenarios {
+  with_tool(() => {
+    expect run_command("- aperture 2", input: "1 22\n# near\u{b}2 11\n4 5.6") == answered("f/11")
+    expect run_command("- aperture 2", input: "1 22\n# near\u{b}2 11\n# far\u{c}4 5.6\n")
+      == answered("f/11")
+    expect run_command("- aperture 2", input: "1 22 # near\u{c}2.75 25\n4 5.6\n") == stopped(
+      3,
+      "the f-number rises with distance, from f/22 at 1 (line 1) to f/25 at 2.75 (line 2)",
+    )
+
+    // They do so outside a comment too, so neither can stand between two fields.
+    for ending in ["\u{b}", "\u{c}"] {
+      expect run_command("- aperture 2", input: "1 22{ending}2 11") == answered("f/11")
+      expect run_command("- aperture 2", input: "1 22\n{ending}\n2{ending}11")
+        == stopped(3, "line 4: expected a distance and an f-number, as in: 1.5 f/8")
+    }
+  })
+}
 
 table Ending          | characters: Str {
   lf                  | "\n"
