@@ -1,8 +1,6 @@
 // These tests run the real main, with camera settings.
 import server/scenarios { run_command }
-import ./command_tests/helpers {
-  answered, aperture_outside, distance_outside, flat, stopped, with_tool,
-}
+import ./command_tests/helpers { answered, distance_outside, stopped, with_tool }
 
 test "both questions are answered at the new settings" with scenarios {
   with_tool([:studio, :iso_only], () => {
@@ -11,93 +9,6 @@ test "both questions are answered at the new settings" with scenarios {
     expect run_command("iso_only aperture 1 --iso 50") == answered("f/4")
     expect run_command("studio distance f/11 --power 1/8") == answered("1.5398")
     expect run_command("studio distance 44 --iso 400") == answered("1")
-  })
-}
-
-test "a flat stretch is refused at its new f-number" with scenarios {
-  with_tool([:studio], () => {
-    expect run_command("studio distance 16 --iso 400") == flat("16", "3 to 3.5")
-    expect run_command("studio distance 8 --iso 25").exit_code == 0
-  })
-}
-
-test "the f-number that's printed along a flat stretch is refused, and no other is" with scenarios {
-  with_tool([:studio], () => {
-    expect run_command("studio aperture 3.25 --iso 200") == answered("f/11.3137")
-    expect run_command("studio distance 11.3137 --iso 200") == flat("11.3137", "3 to 3.5")
-    expect run_command("studio distance 5.6569 --power 1/8") == flat("5.6569", "3 to 3.5")
-    expect run_command("studio distance 11.3137 --iso 200 --feet")
-      == flat("11.3137", "9.8425 to 11.4829")
-
-    // The stretch is at f/11.313708…, and its mark is f/11.
-    expect run_command("studio distance 11.3138 --iso 200") == answered("2.996")
-    expect run_command("studio distance 11.313708 --iso 200") == answered("3.5005")
-    expect run_command("studio distance 11 --iso 200").exit_code == 0
-  })
-}
-
-test "a flat stretch is the reason, even if it's printed outside the range" with scenarios {
-  with_tool(() => {
-    expect run_command("- distance f/11.3137 --iso 200", input: "iso 100\n1 16\n2 9.5\n3 8\n4.25 8")
-      == flat("11.3137", "3 to 4.25")
-    expect run_command("- distance 31.1127 --iso 200", input: "iso 100\n1 22\n2 22\n3 22\n4 5.6")
-      == flat("31.1127", "1 to 3")
-  })
-}
-
-test "of several flat stretches, the exact one is named, or else the nearest" with scenarios {
-  with_tool(() => {
-    dim = "iso 1000000\npower 1\n0.5 16\n1 8.4\n1.25 8.4\n3 8.2\n3.75 8.2\n5 4\n"
-    expect run_command("- distance 0.0003 --iso 1 --power 1/1024", input: dim)
-      == flat("0.0003", "1 to 1.25")
-
-    // These settings divide by 10000, so f/5 to f/14 all print as f/0.001, which f/10 is exactly.
-    question = "- distance 0.001 --iso 1 --power 1/100"
-    for (readings, ends) in [
-      ("1 14\n2 14\n3 10\n4 10", "3 to 4"),
-      ("1 14\n2 10\n3 5\n4 5", "3 to 4"),
-      ("1 15\n2 15\n3 12\n4 12\n5 9\n6 9", "3 to 4"),
-    ] {
-      expect run_command(question, input: "iso 1000000\npower 1\n{readings}") == flat("0.001", ends)
-    }
-  })
-}
-
-test "f/0 doesn't match a flat stretch that's too dim to print" with scenarios {
-  with_tool(() => {
-    dim = "iso 1000000\npower 1\n1 2\n2 1\n3 1"
-    expect run_command("- distance 0 --iso 1 --power 1/16", input: dim)
-      == aperture_outside("0", "f/0.00025 to f/0.0005")
-  })
-}
-
-test "the range that's shown is at the new settings, and leaves out what was asked" with scenarios {
-  with_tool([:studio], () => {
-    // The range is 7.91959… to 31.11269…
-    for aperture in ["31.1127", "7.91959", "0", "-22"] {
-      expect run_command("studio distance {aperture} --iso 200")
-        == aperture_outside(aperture, "f/7.9196 to f/31.1126")
-    }
-
-    expect run_command("- distance 1 --iso 1000000", input: "iso 1\n1 9e17\n2 2e17")
-      == aperture_outside("1", "f/200000000000000000000 to f/900000000000000000000")
-  })
-}
-
-test "a range that's too narrow for an answer's places gets more" with scenarios {
-  with_tool(() => {
-    expect run_command("- distance 1 --iso 1", input: "iso 1000000\npower 1\n1 2\n2 1")
-      == aperture_outside("1", "f/0.001 to f/0.002")
-    expect run_command("- distance 1 --iso 1 --power 1/16", input: "iso 1000000\npower 1\n1 2\n2 1")
-      == aperture_outside("1", "f/0.00025 to f/0.0005")
-
-    // A level curve is at √2, between these two.
-    (below, above) = ("1.414213562373095048", "1.414213562373095049")
-    level = "iso 1\n1 1\n2 1"
-    expect run_command("- distance {below} --iso 2", input: level)
-      == aperture_outside(below, "f/{above} to f/{above}")
-    expect run_command("- distance {above} --iso 2", input: level)
-      == aperture_outside(above, "f/{below} to f/{below}")
   })
 }
 

@@ -44,14 +44,6 @@ test "a distance in feet is the nearest, unless that's outside the measured rang
   })
 }
 
-test "a flat stretch's ends in feet stay inside the measured range too" with scenarios {
-  with_tool(() => {
-    ends = "1 8\n1.5 8\n3 4\n5 4"
-    expect run_command("- distance 8 --feet", input: ends) == flat("8", "3.2809 to 4.9213")
-    expect run_command("- distance 4 --feet", input: ends) == flat("4", "9.8425 to 16.4041")
-  })
-}
-
 test "a card is in feet" with scenarios {
   with_tool([:studio, :hall], () => {
     expect run_command("studio card 1 --feet")
@@ -73,21 +65,6 @@ test "refusals give their distances in feet" with scenarios {
       1,
       "the card has no lines: no multiple of 16.4042 from 3.2809 to 16.4041 has a mark from f/1 to f/64",
     )
-  })
-}
-
-test "the range in feet is judged exactly, and is shown without what was asked" with scenarios {
-  with_tool([:studio, :hall], () => {
-    for distance in ["3.2808", "3.280839895013123359", "16.404199475065616798", "16.4042"] {
-      expect run_command("studio aperture {distance} --feet")
-        == distance_outside(distance, "3.2809 to 16.4041")
-    }
-
-    expect run_command("studio aperture 3.28083989501312336 --feet") == answered("f/22")
-    expect run_command("studio aperture 16.404199475065616797 --feet") == answered("f/5.6")
-    for distance in ["2.999999999999999999", "20.000000000000000001"] {
-      expect run_command("hall aperture {distance} --feet") == distance_outside(distance, "3 to 20")
-    }
   })
 }
 

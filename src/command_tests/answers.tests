@@ -1,0 +1,13 @@
+// What `aperture` and `distance` answer, with no options.
+import server/scenarios { run_command }
+import ./helpers { answered, with_tool }
+
+test "both questions are answered" with scenarios {
+  with_tool([:no_settings], () => {
+    expect run_command("no_settings aperture 1") == answered("f/16")
+    expect run_command("no_settings aperture 1.5") == answered("f/10.5")
+    expect run_command("no_settings aperture 3.7") == answered("f/8")
+    expect run_command("no_settings distance 10.5") == answered("1.5")
+    expect run_command("no_settings distance f/4") == answered("6")
+  })
+}
