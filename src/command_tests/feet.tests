@@ -1,6 +1,9 @@
-// These tests run the real main, with --feet.
+// How --feet converts distances, and when it's refused. A card, a flat stretch and the measured
+// range have their tests in feet beside their others.
 import server/scenarios { run_command }
-import ./command_tests/helpers { answered, distance_outside, flat, stopped, with_tool }
+import ./helpers { answered, distance_outside, flat, stopped, with_tool }
+import ../marks { Stops }
+import ./generated { Points, Quarters, Small, file_text }
 
 test "aperture takes feet, with any other options" with scenarios {
   with_tool([:studio, :hall], () => {
@@ -44,17 +47,6 @@ test "a distance in feet is the nearest, unless that's outside the measured rang
   })
 }
 
-test "a card is in feet" with scenarios {
-  with_tool([:studio, :hall], () => {
-    expect run_command("studio card 1 --feet")
-      == answered("f/22: 4\nf/16: 5\nf/11: 6 to 7\nf/8: 8 to 14\nf/5.6: 15 to 16")
-    expect run_command("hall card 2.5 --feet --power 1/8 --stops third")
-      == answered("f/4: 5 to 12.5\nf/3.5: 15\nf/2.8: 17.5\nf/2: 20")
-    expect run_command("- card 1e-18 --feet", input: "1 8\n5 8")
-      == answered("f/8: 3.28083989501312336 to 16.404199475065616797")
-  })
-}
-
 test "refusals give their distances in feet" with scenarios {
   with_tool([:studio, :hall], () => {
     expect run_command("hall aperture 2 --feet") == distance_outside("2", "3 to 20")
@@ -86,5 +78,21 @@ test "--feet is refused if the farthest reading has 19 digits in feet" with scen
     // This reading is at 999999999999999999.9999999999999999967… feet.
     expect run_command("- distance 4 --feet", input: "0 8\n304799999999999999.999999999999999999 4")
       == answered("999999999999999999.999999999999999996")
+  })
+}
+
+test "a spot gets the same f-number and mark, in feet or in metres" (
+  points: Points,
+  asked: Quarters,
+  stops: Stops,
+  iso: Small,
+) with scenarios {
+  input = file_text(points)
+  with_tool(() => {
+    for options in ["--iso 4", "--iso {iso}", "--iso {iso} --stops {stops.name}"] {
+      feet = run_command("- aperture {asked}e-2 --feet {options}", input: input)
+      metres = run_command("- aperture {asked * 3048}e-6 {options}", input: input)
+      expect feet.stdout == metres.stdout and feet.exit_code == metres.exit_code
+    }
   })
 }

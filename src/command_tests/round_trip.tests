@@ -1,6 +1,6 @@
 // These tests give the answer of one command to the other, as a photographer would.
 import server/scenarios { run_command }
-import ./command_tests/helpers { flat, with_tool }
+import ./helpers { flat, with_tool }
 
 // Reading n is at distance n. Small falls make flat stretches that print alike in dim light.
 type Fall = Int where 0 <= it <= 3

@@ -2,11 +2,11 @@
 // contradictions. The models share no code with the program, and the first allows for data that
 // rises, as the general method does.
 import server/scenarios { run_command }
-import ./command_tests/helpers { answered, stopped, with_tool }
-import ./curve { Curve, Reading }
-import ./exposure { Iso, PowerDivisor }
-import ./number
-import ./ticks
+import ./helpers { answered, stopped, with_tool }
+import ../curve { Curve, Reading }
+import ../exposure { Iso, PowerDivisor }
+import ../number
+import ../ticks
 
 fn sign(value: F64) -> Int {
   if value > 0.0 { 1 } else if value < 0.0 { -1 } else { 0 }
