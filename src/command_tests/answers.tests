@@ -11,3 +11,10 @@ test "both questions are answered" with scenarios {
     expect run_command("no_settings distance f/4") == answered("6")
   })
 }
+
+test "at 18 places, a distance is rounded down" with scenarios {
+  input = "0 8\n1 5\n1.000000000000001 4.999999999999997\n"
+  with_tool(() => {
+    expect run_command("- distance 6", input: input) == answered("0.666666666666666666")
+  })
+}

@@ -49,6 +49,7 @@ test "of several flat stretches, the exact one is named, or else the nearest" wi
     question = "- distance 0.001 --iso 1 --power 1/100"
     for (readings, ends) in [
       ("1 14\n2 14\n3 10\n4 10", "3 to 4"),
+      ("1 14\n2 14\n3.25 10\n4.75 10\n", "3.25 to 4.75"),
       ("1 14\n2 10\n3 5\n4 5", "3 to 4"),
       ("1 15\n2 15\n3 12\n4 12\n5 9\n6 9", "3 to 4"),
     ] {

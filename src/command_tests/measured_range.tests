@@ -3,7 +3,10 @@ import server/scenarios { run_command }
 import ./helpers { answered, aperture_outside, distance_outside, with_tool }
 
 test "a question outside the measured range is refused, however close" with scenarios {
-  with_tool([:no_settings], () => {
+  with_tool([:studio, :no_settings], () => {
+    expect run_command("studio aperture 5.000000000000000001")
+      == distance_outside("5.000000000000000001", "1 to 5")
+
     for distance in ["0.999999999999999999", "6.000000000000000001", "0", "-2"] {
       expect run_command("no_settings aperture {distance}") == distance_outside(distance, "1 to 6")
     }

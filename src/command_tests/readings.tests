@@ -63,3 +63,10 @@ test "rejected readings are still quoted in metres" with scenarios {
     )
   })
 }
+
+test "readings can be in any order, repeated, and each in a layout of its own" with scenarios {
+  input = "4, f/5.6\r\n1 22\r\n\r\n2.0 11 # bounce\r\n1 22\r\n"
+  with_tool(() => {
+    expect run_command("- aperture 1.5", input: input) == answered("f/15.3603")
+  })
+}
