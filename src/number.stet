@@ -11,6 +11,9 @@ pub const one: i128 = 1_000_000_000_000_000_000
 // A count of units, where a unit is the 18th decimal place.
 pub type Number = i128 where -one * one < it < one * one
 
+// The value of the decimal place to round to, in units. It's from the 18th place up to 0.001.
+pub type Place = Int where 1 <= it <= one / 1000
+
 pub table Problem | message: Str {
   malformed       | "isn't a number"
   too_precise     | "has more than 18 decimal places"

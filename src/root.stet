@@ -7,7 +7,7 @@ part proofs/root
 import big { Integer }
 import ./exposure { Gain }
 import ./fraction { Fraction }
-import ./number { Number }
+import ./number { Number, Place }
 import ./wide
 
 // The square root of top / bottom, in the units of a Number.
@@ -89,9 +89,7 @@ fn Root.halves(self) -> Integer {
 }
 
 // Rounds to the nearest multiple of `place`, and a half upward.
-pub fn Root.rounded(self, place: Int) -> Integer {
-  require 1 <= place <= number.one
-
+pub fn Root.rounded(self, place: Place) -> Integer {
   claim result.value() >= 0 and is_nearest(result.value(), @square(), place)
 
   halves = @halves()
@@ -100,9 +98,7 @@ pub fn Root.rounded(self, place: Int) -> Integer {
   nearest
 }
 
-pub fn Root.rounded_down(self, place: Int) -> Integer {
-  require 1 <= place <= number.one
-
+pub fn Root.rounded_down(self, place: Place) -> Integer {
   claim result.value() >= 0 and result.value() % place == 0
   claim excess(@square(), result.value()) >= 0 > excess(@square(), result.value() + place)
 
@@ -113,9 +109,7 @@ pub fn Root.rounded_down(self, place: Int) -> Integer {
   down
 }
 
-pub fn Root.rounded_up(self, place: Int) -> Integer {
-  require 1 <= place <= number.one
-
+pub fn Root.rounded_up(self, place: Place) -> Integer {
   claim result.value() >= 0 and result.value() % place == 0
   claim excess(@square(), result.value() - place) > 0 >= excess(@square(), result.value())
 

@@ -7,13 +7,10 @@ part proofs/rounded
 import big { Integer }
 import ./curve { Curve, Reading, Refusal }
 import ./exposure { Gain, as_metered }
-import ./number { Number, one }
+import ./number { Number, Place, one }
 import ./root { Root }
 import ./stretches
 import ./ticks { Tape, Ticks }
-
-// The value of a decimal place, such as 0.001.
-type Place = Number where 1 <= it <= one / 1000
 
 // Returns the value of a decimal place, in units. Place 0 is the ones.
 pub spec fn place_value(place: Int) -> Int {
@@ -39,6 +36,14 @@ pub spec fn printed_place(column: [Number]) -> Int {
   place_value(min(places_in(column, 0) + 3, number.max_places))
 }
 
+pub spec fn printed_aperture_place(fitted: Curve) -> Int {
+  printed_place(fitted.readings.map(reading => reading.aperture))
+}
+
+pub spec fn printed_distance_place(fitted: Curve) -> Int {
+  printed_place(fitted.readings.map(reading => reading.distance))
+}
+
 // `rounded` is the multiple of `place` that's nearest to `value`, or the higher one of two.
 pub spec fn is_rounded(rounded: Int, value: Int, place: Int) -> Bool {
   place > 0 and rounded % place == 0 and -place < 2 * (rounded - value) <= place
@@ -50,7 +55,7 @@ pub fn aperture_at(fitted: Curve, spot: Ticks) -> i128 {
   claim succeeds == (fitted.aperture_at(spot) succeeds)
   claim if fails { fails Refusal.out_of_range }
 
-  spec place = printed_place(fitted.readings.map(reading => reading.aperture))
+  spec place = printed_aperture_place(fitted)
   claim if succeeds { is_rounded(result, fitted.aperture_at(spot), place) }
   claim if succeeds { (result - fitted.aperture_at(spot)).abs() <= one / 2000 }
   claim if succeeds {
@@ -60,7 +65,7 @@ pub fn aperture_at(fitted: Curve, spot: Ticks) -> i128 {
     }
   }
 
-  round(fitted.aperture_at(spot), last_place(fitted.readings.map(reading => reading.aperture)))
+  round(fitted.aperture_at(spot), aperture_place(fitted))
 }
 
 pub type Unprintable = rounds_to_zero | too_large
@@ -109,7 +114,7 @@ pub fn distance_for(
   claim never panics except ["deep recursion"]
   claim terminates
 
-  spec f_place = printed_place(fitted.readings.map(reading => reading.aperture))
+  spec f_place = printed_aperture_place(fitted)
   spec is_printed = stretches.any_prints_as(fitted, aperture, gain, f_place)
   claim succeeds == ((fitted.distance_for(aperture, gain) succeeds) and not is_printed)
   claim (fails Refusal.out_of_range)
@@ -126,7 +131,7 @@ pub fn distance_for(
 
   claim if succeeds { fitted.is_in_range(tape.ticks(result)) }
 
-  spec place = printed_place(fitted.readings.map(reading => reading.distance))
+  spec place = printed_distance_place(fitted)
   claim if succeeds and tape is :feet {
     is_nearest_in_range(fitted, result, fitted.distance_for(aperture, gain).value(), place)
   }
@@ -154,7 +159,7 @@ pub fn distance_for(
   last = distance_place(fitted)
   match tape {
     :as_read => round(tape.rounded_down(spot, 1), last)  // At 18 places, this rounds down.
-    :feet => in_feet(fitted, spot, Int(last))
+    :feet => in_feet(fitted, spot, last)
   }
 }
 
@@ -171,8 +176,7 @@ pub spec fn is_nearest_in_range(fitted: Curve, feet: Int, spot: Int, place: Int)
 }
 
 // Returns the nearest number of feet, or if that's outside the measured range, that end of it.
-fn in_feet(fitted: Curve, spot: Ticks, place: Int) -> i128 {
-  require 1 <= place <= one / 1000
+fn in_feet(fitted: Curve, spot: Ticks, place: Place) -> i128 {
   proved require ticks.is_measurable(spot.value())
   proved require every reading in fitted.readings { reading.distance % place == 0 }
 
@@ -191,19 +195,18 @@ pub fn distance_range(fitted: Curve, tape: Tape) -> Stretch {
   claim fitted.is_in_range(tape.ticks(result.near)) and fitted.is_in_range(tape.ticks(result.far))
 
   // One more of the last printed place, at either end, would be out of range.
-  spec place = printed_place(fitted.readings.map(reading => reading.distance))
+  spec place = printed_distance_place(fitted)
   claim result.near % place == 0 and not fitted.is_in_range(tape.ticks(result.near - place))
   claim result.far % place == 0 and not fitted.is_in_range(tape.ticks(result.far + place))
 
   match tape {
     :as_read => Stretch { near: fitted.nearest().distance, far: fitted.farthest().distance }
-    :feet => range_in_feet(fitted, Int(distance_place(fitted)))
+    :feet => range_in_feet(fitted, distance_place(fitted))
   }
 }
 
 // Returns the first and last multiples of `place` feet in the measured range.
-fn range_in_feet(fitted: Curve, place: Int) -> Stretch {
-  require 1 <= place <= one / 1000
+fn range_in_feet(fitted: Curve, place: Place) -> Stretch {
   proved require every reading in fitted.readings { reading.distance % place == 0 }
 
   spec near = fitted.nearest().spot()
@@ -226,7 +229,7 @@ pub fn flat_stretch(fitted: Curve, near: Reading, far: Reading, tape: Tape) -> S
     fitted.is_in_range(tape.ticks(result.near)) and fitted.is_in_range(tape.ticks(result.far))
   }
 
-  spec place = printed_place(fitted.readings.map(reading => reading.distance))
+  spec place = printed_distance_place(fitted)
   claim if tape is :feet {
     is_nearest_in_range(fitted, result.near, near.spot(), place)
       and is_nearest_in_range(fitted, result.far, far.spot(), place)
@@ -239,7 +242,7 @@ pub fn flat_stretch(fitted: Curve, near: Reading, far: Reading, tape: Tape) -> S
 
   if tape is :as_read { return Stretch { near: near.distance, far: far.distance } }
 
-  last = Int(distance_place(fitted))
+  last = distance_place(fitted)
   Stretch {
     near: in_feet(fitted, ticks.of(near.distance), last),
     far: in_feet(fitted, ticks.of(far.distance), last),
@@ -271,15 +274,16 @@ pub fn aperture_range(fitted: Curve, asked: Number, gain: Gain) -> Range {
 }
 
 // Returns the last place to print of an f-number.
-pub fn aperture_place(fitted: Curve) -> Int {
-  claim result == printed_place(fitted.readings.map(reading => reading.aperture))
-  claim 1 <= result <= one / 1000
+pub fn aperture_place(fitted: Curve) -> Place {
+  claim result == printed_aperture_place(fitted)
 
-  Int(last_place(fitted.readings.map(reading => reading.aperture)))
+  last_place(fitted.readings.map(reading => reading.aperture))
 }
 
 // Returns the last place to print of a distance, which is the same in feet.
 fn distance_place(fitted: Curve) -> Place {
+  claim result == printed_distance_place(fitted)
+
   last_place(fitted.readings.map(reading => reading.distance))
 }
 
@@ -288,7 +292,7 @@ fn last_place(column: [Number]) -> Place {
   claim result == printed_place(column)
   claim every value in column { value % result == 0 }
 
-  var place: Place = one / 1000
+  var place: Place = Int(one / 1000)
   spec var places = 0
   while column.any(value => value % (1000 * place) != 0) {
     // The readings have at least `places` decimal places, and `place` is three further on.

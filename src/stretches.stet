@@ -6,7 +6,7 @@ part proofs/stretches
 import big { Integer }
 import ./curve { Curve, Reading }
 import ./exposure { Gain }
-import ./number { Number, one }
+import ./number { Number, Place }
 import ./root { Root }
 
 // At the new settings, and rounded to `place`, the reading's f-number is printed as `aperture`.
@@ -55,10 +55,8 @@ pub fn first_printed_as(
   fitted: Curve,
   aperture: Number,
   gain: Gain,
-  place: Int,
+  place: Place,
 ) -> (Reading, Reading)? {
-  require 1 <= place <= one
-
   claim never panics except ["deep recursion"]
   claim terminates
   claim (result is not none) == any_prints_as(fitted, aperture, gain, place)
@@ -102,8 +100,7 @@ spec fn reaches(reading: Reading, gain: Gain, halves: Int) -> Bool {
 }
 
 // Returns -1, 0 or 1, as the reading's rounded f-number is below, at or above `aperture`.
-fn compare(reading: Reading, aperture: Number, gain: Gain, place: Int) -> Int {
-  require 1 <= place <= one
+fn compare(reading: Reading, aperture: Number, gain: Gain, place: Place) -> Int {
   proved require aperture % place == 0
 
   claim (result > 0) == reaches(reading, gain, 2 * aperture + place)
@@ -116,8 +113,7 @@ fn compare(reading: Reading, aperture: Number, gain: Gain, place: Int) -> Int {
 }
 
 // Counts the readings whose rounded f-number is above `aperture`, which all come first.
-fn count_above(fitted: Curve, aperture: Number, gain: Gain, place: Int) -> Int {
-  require 1 <= place <= one
+fn count_above(fitted: Curve, aperture: Number, gain: Gain, place: Place) -> Int {
   proved require aperture % place == 0
 
   spec limit = 2 * aperture + place

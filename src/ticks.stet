@@ -3,7 +3,7 @@
 // A foot is 0.3048 metres, so 18 decimal places in feet take 22 in metres. The curve is therefore
 // asked about a count of ticks, where a tick is the 22nd decimal place of the readings' distances.
 import big { Integer }
-import ./number { Number, one }
+import ./number { Number, Place, one }
 import ./wide
 
 // There can be too many for an i128.
@@ -33,8 +33,7 @@ pub fn of(distance: Number, tape: Tape = :as_read) -> Ticks {
 pub spec fn is_measurable(spot: Int) -> Bool { 0 <= spot < Tape.as_read.ticks(one * one) }
 
 // Returns the last multiple of `place` on this tape that isn't beyond `spot`.
-pub fn Tape.rounded_down(self, spot: Ticks, place: Int) -> i128 {
-  require 1 <= place <= one / 1000
+pub fn Tape.rounded_down(self, spot: Ticks, place: Place) -> i128 {
   proved require is_measurable(spot.value())
 
   claim result >= 0 and result % place == 0
@@ -44,8 +43,7 @@ pub fn Tape.rounded_down(self, spot: Ticks, place: Int) -> i128 {
 }
 
 // Returns the first multiple of `place` on this tape that isn't short of `spot`.
-pub fn Tape.rounded_up(self, spot: Ticks, place: Int) -> i128 {
-  require 1 <= place <= one / 1000
+pub fn Tape.rounded_up(self, spot: Ticks, place: Place) -> i128 {
   proved require is_measurable(spot.value())
 
   claim result >= 0 and result % place == 0
@@ -63,8 +61,7 @@ pub spec fn Tape.is_nearest(self, rounded: Int, spot: Int, place: Int) -> Bool {
 }
 
 // A half of any place is a whole count of ticks, so it does no harm if `spot` was rounded down.
-pub fn Tape.rounded(self, spot: Ticks, place: Int) -> i128 {
-  require 1 <= place <= one / 1000
+pub fn Tape.rounded(self, spot: Ticks, place: Place) -> i128 {
   proved require is_measurable(spot.value())
 
   claim result >= 0 and @is_nearest(result, spot.value(), place)

@@ -35,7 +35,7 @@ pub proof fn never_rises(fitted: Curve, near: Ticks, far: Ticks) {
     fitted.aperture_at(near),
     aperture_at(fitted, far),
     aperture_at(fitted, near),
-    printed_place(fitted.readings.map(reading => reading.aperture)),
+    printed_aperture_place(fitted),
   )
 }
 
@@ -93,7 +93,7 @@ pub proof fn is_rounded_once(fitted: Curve, spot: Ticks, gain: Gain) {
   claim root.is_nearest(
     aperture_with_gain(fitted, spot, gain),
     fitted.exact_aperture_at(spot, gain).square(),
-    printed_place(fitted.readings.map(reading => reading.aperture)),
+    printed_aperture_place(fitted),
   )
 
   once = fitted.exact_aperture_at(spot, gain).rounded(aperture_place(fitted))
@@ -217,7 +217,7 @@ pub proof fn distance_is_within_half_a_place(
   require distance_for(fitted, aperture, gain) succeeds
 
   spec printed = distance_for(fitted, aperture, gain)
-  spec place = printed_place(fitted.readings.map(reading => reading.distance))
+  spec place = printed_distance_place(fitted)
   claim if spot < Tape.as_read.ticks(printed) - Tape.as_read.ticks(place) / 2 {
     fitted.is_above(spot, aperture, gain)
   }
@@ -236,7 +236,7 @@ pub proof fn feet_are_within_half_a_place(fitted: Curve, aperture: Number, gain:
 
   spec feet = distance_for(fitted, aperture, gain, :feet)
   spec printed = Tape.feet.ticks(feet)
-  spec place = Tape.feet.ticks(printed_place(fitted.readings.map(reading => reading.distance)))
+  spec place = Tape.feet.ticks(printed_distance_place(fitted))
   spec range = distance_range(fitted, :feet)
   claim if printed - spot >= place or (2 * (printed - spot) > place and feet != range.near) {
     fitted.is_above(spot, aperture, gain)
@@ -247,7 +247,7 @@ pub proof fn feet_are_within_half_a_place(fitted: Curve, aperture: Number, gain:
   }
 
   answer = fitted.distance_for(aperture, gain).value()
-  last = printed_place(fitted.readings.map(reading => reading.distance))
+  last = printed_distance_place(fitted)
   prove fitted.is_in_range(answer)
   prove is_nearest_in_range(fitted, feet, answer, last)
   prove -place < printed - answer < place
