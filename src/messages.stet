@@ -4,6 +4,7 @@ import ./curve { Curve, Reading, Refusal, Rejection }
 import ./exposure { Gain, Setting, Unmetered }
 import ./marks { Mark }
 import ./number { Number }
+import ./places
 import ./readings_file { BadLine }
 import ./root { Root }
 import ./rounded { Stretch, Unprintable }
@@ -64,7 +65,7 @@ pub table unprintable(reason: Unprintable) -> Str {
 
 // The f-number is rounded away from the marks, so that it never seems to be among them.
 pub fn no_mark(fitted: Curve, aperture: Root) -> Text {
-  place = rounded.aperture_place(fitted)
+  place = places.aperture_place(fitted)
   shown = if aperture.compare(number.one) < 0 {
     aperture.rounded_down(place)
   } else {

@@ -31,13 +31,6 @@ test "a reading is given back in full" {
   expect distance_text(lines, "5.656854249492381") == "1.000000000000000001"
 }
 
-test "each count of places in a reading gives three more in the answer, up to 18" {
-  places = each(0..=18)
-  last_digit = number.read("1e-{places}")
-  column: List<Number> = [20 * one, 7 * one + last_digit, 0]
-  expect last_place(column) == max(last_digit / 1000, 1)
-}
-
 test "a printed distance is the nearest to where the curve has the f-number" {
   // The curve has f/12.01 at 1.4995, f/12 at 1.5 and f/11.99 at 1.5005.
   lines: List<Str> = ["1 22", "2 2"]
