@@ -5,10 +5,11 @@ import ./exposure { Gain, Setting, Unmetered }
 import ./marks { Mark }
 import ./number { Number }
 import ./places
+import ./ranges
 import ./readings_file { BadLine }
 import ./root { Root }
-import ./rounded { Stretch, Unprintable }
-import ./ticks { Tape }
+import ./rounded { Unprintable }
+import ./ticks { DistanceRange, Tape }
 
 pub fn f_number(aperture: i128) -> Text { "f/{number.text(aperture)}" }
 
@@ -76,17 +77,19 @@ pub fn no_mark(fitted: Curve, aperture: Root) -> Text {
 }
 
 pub fn distance_refusal(fitted: Curve, tape: Tape, distance: Number) -> Text {
-  range = stretch_text(rounded.distance_range(fitted, tape))
+  range = distances_text(ranges.distance_range(fitted, tape))
   "distance {number.text(distance)} is outside the measured range, {range}"
 }
 
 pub fn empty_card(fitted: Curve, tape: Tape, step: Number) -> Text {
-  range = stretch_text(rounded.distance_range(fitted, tape))
+  range = distances_text(ranges.distance_range(fitted, tape))
   multiple = "multiple of {number.text(step)} from {range}"
   "the card has no lines: no {multiple} has a mark from f/1 to f/64"
 }
 
-fn stretch_text(ends: Stretch) -> Text { "{number.text(ends.near)} to {number.text(ends.far)}" }
+fn distances_text(ends: DistanceRange) -> Text {
+  "{number.text(ends.near)} to {number.text(ends.far)}"
+}
 
 pub fn aperture_refusal(
   fitted: Curve,
@@ -97,12 +100,12 @@ pub fn aperture_refusal(
 ) -> Text {
   match reason {
     :out_of_range => {
-      ends = rounded.aperture_range(fitted, aperture, gain)
+      ends = ranges.aperture_range(fitted, aperture, gain)
       range = "f/{number.wide_text(ends.low)} to f/{number.wide_text(ends.high)}"
       "{f_number(aperture)} is outside the measured range, {range}"
     }
     :flat_stretch(near, far) => {
-      stretch = stretch_text(rounded.flat_stretch(fitted, near, far, tape))
+      stretch = distances_text(ranges.stretch_ends(fitted, near, far, tape))
       "{f_number(aperture)} has no single distance: the curve is flat from {stretch}"
     }
   }

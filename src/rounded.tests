@@ -1,11 +1,5 @@
+import ./curve_helpers { fit }
 import ./exposure { Factor }
-import ./readings_file
-
-fn fit(lines: [Str]) -> Curve {
-  var contents = readings_file.Contents {}
-  for line in lines { contents.add_line(1, line) }
-  Curve.fit(contents.readings)
-}
 
 fn aperture_text(lines: [Str], distance: Str) -> Text {
   number.text(aperture_at(fit(lines), ticks.of(number.read(distance))))
@@ -100,18 +94,4 @@ test "at 18 places, a distance in feet is still the nearest" {
   lines: List<Str> = ["0 8", "1 5", "1.000000000000001 4.999999999999997"]
   expect feet_text(lines, "6") == "2.187226596675415573"
   expect feet_text(lines, "5") == "3.28083989501312336"
-}
-
-fn stretch(near: Str, far: Str) -> Stretch {
-  Stretch { near: number.read(near), far: number.read(far) }
-}
-
-test "in feet, the measured range is rounded inward, and a flat stretch stays within it" {
-  // These are 3.280839… and 16.404199… feet.
-  level = fit(["1 8", "1.5 8", "5 8"])
-  expect distance_range(level, :feet) == stretch("3.2809", "16.4041")
-  expect flat_stretch(level, level.nearest(), level.farthest(), :feet)
-    == stretch("3.2809", "16.4041")
-  expect distance_range(fit(["0 8", "0.9144 4"]), :feet) == stretch("0", "3")
-  expect distance_range(fit(["1e-18 8", "2e-18 4"]), :feet) == stretch("4e-18", "6e-18")
 }

@@ -23,6 +23,9 @@ pub spec fn Tape.ticks(self, distance: Int) -> Int {
   }
 }
 
+// Two distances on one tape, such as the ends of the measured range or of a flat stretch.
+pub data DistanceRange { near: i128, far: i128 }
+
 pub fn of(distance: Number, tape: Tape = :as_read) -> Ticks {
   claim result.value() == tape.ticks(distance)
 

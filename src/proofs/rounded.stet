@@ -13,13 +13,6 @@ proof fn rounding_keeps_order(
   claim rounded_low <= rounded_high
 }
 
-// Two readings are at least one printed place apart, which is more than three in feet.
-proof fn a_place_apart(near: Int, far: Int, place: Int) {
-  require place > 0, near % place == 0, far % place == 0, near < far
-
-  claim near + place <= far
-}
-
 pub proof fn never_rises(fitted: Curve, near: Ticks, far: Ticks) {
   require fitted.is_in_range(near.value()),
     fitted.is_in_range(far.value()),
@@ -237,7 +230,7 @@ pub proof fn feet_are_within_half_a_place(fitted: Curve, aperture: Number, gain:
   spec feet = distance_for(fitted, aperture, gain, :feet)
   spec printed = Tape.feet.ticks(feet)
   spec place = Tape.feet.ticks(printed_distance_place(fitted))
-  spec range = distance_range(fitted, :feet)
+  spec range = ranges.distance_range(fitted, :feet)
   claim if printed - spot >= place or (2 * (printed - spot) > place and feet != range.near) {
     fitted.is_above(spot, aperture, gain)
   }
@@ -252,11 +245,11 @@ pub proof fn feet_are_within_half_a_place(fitted: Curve, aperture: Number, gain:
   prove is_nearest_in_range(fitted, feet, answer, last)
   prove -place < printed - answer < place
   if feet != range.near {
-    a_place_apart(min(range.near, feet), max(range.near, feet), last)
+    in_feet.a_place_apart(min(range.near, feet), max(range.near, feet), last)
   }
 
   if feet != range.far {
-    a_place_apart(min(range.far, feet), max(range.far, feet), last)
+    in_feet.a_place_apart(min(range.far, feet), max(range.far, feet), last)
   }
 
   prove feet == range.near or 2 * (printed - answer) <= place
