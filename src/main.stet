@@ -94,7 +94,7 @@ fn load(options: Options, tape: Tape) -> (Curve, Gain) {
 }
 
 fn aperture_text(fitted: Curve, gain: Gain, tape: Tape, distance: Number) -> Text {
-  aperture = rounded.aperture_with_gain(fitted, ticks.of(distance, tape), gain) catch e {
+  aperture = rounded.printed_aperture(fitted, ticks.of(distance, tape), gain) catch e {
     match e {
       Refusal(_) => fail failure(:refused, messages.distance_refusal(fitted, tape, distance))
       Unprintable(reason) => fail failure(:refused, messages.unprintable(reason))
@@ -133,7 +133,7 @@ fn answer(options: Options) -> Text {
       }
 
       (fitted, gain) = load(options, tape)
-      distance = rounded.distance_for(fitted, aperture, gain, tape) catch e {
+      distance = rounded.printed_distance(fitted, aperture, gain, tape) catch e {
         fail failure(:refused, messages.aperture_refusal(fitted, aperture, gain, tape, e))
       }
 

@@ -16,7 +16,8 @@ pub spec fn is_rounded(rounded: Int, value: Int, place: Int) -> Bool {
   place > 0 and rounded % place == 0 and -place < 2 * (rounded - value) <= place
 }
 
-pub fn aperture_at(fitted: Curve, spot: Ticks) -> i128 {
+// Returns the f-number to print at the metered settings.
+pub fn printed_metered_aperture(fitted: Curve, spot: Ticks) -> i128 {
   claim never panics except ["deep recursion"]
   claim terminates
   claim succeeds == (fitted.aperture_at(spot) succeeds)
@@ -38,19 +39,19 @@ pub fn aperture_at(fitted: Curve, spot: Ticks) -> i128 {
 pub type Unprintable = rounds_to_zero | too_large
 
 // Returns the f-number to print at the new settings.
-pub fn aperture_with_gain(fitted: Curve, spot: Ticks, gain: Gain) -> i128 {
+pub fn printed_aperture(fitted: Curve, spot: Ticks, gain: Gain) -> i128 {
   claim never panics except ["deep recursion"]
   claim terminates
-  claim (fails Refusal.out_of_range) == (aperture_at(fitted, spot) fails)
+  claim (fails Refusal.out_of_range) == (printed_metered_aperture(fitted, spot) fails)
   claim if succeeds { 0 < result < one * one }
   claim if fitted.exact_aperture_at(spot, gain) returns exact {
     nearest = exact.rounded(aperture_place(fitted)).value()
     if gain.top == gain.bottom {
-      succeeds and result == aperture_at(fitted, spot)
+      succeeds and result == printed_metered_aperture(fitted, spot)
     } else if nearest >= one * one {
       fails Unprintable.too_large
     } else if gain.top > gain.bottom {
-      succeeds and result == max(nearest, aperture_at(fitted, spot))
+      succeeds and result == max(nearest, printed_metered_aperture(fitted, spot))
     } else if nearest == 0 {
       fails Unprintable.rounds_to_zero
     } else {
@@ -58,7 +59,7 @@ pub fn aperture_with_gain(fitted: Curve, spot: Ticks, gain: Gain) -> i128 {
     }
   }
 
-  metered = aperture_at(fitted, spot)
+  metered = printed_metered_aperture(fitted, spot)
   if gain.top == gain.bottom { return metered }
 
   nearest = fitted.exact_aperture_at(spot, gain).rounded(aperture_place(fitted))
@@ -72,7 +73,8 @@ pub fn aperture_with_gain(fitted: Curve, spot: Ticks, gain: Gain) -> i128 {
   units
 }
 
-pub fn distance_for(
+// Returns the distance to print for an f-number at the new settings.
+pub fn printed_distance(
   fitted: Curve,
   aperture: Number,
   gain: Gain = as_metered,

@@ -2,11 +2,11 @@ import ./curve_helpers { fit }
 import ./exposure { Factor }
 
 fn aperture_text(lines: [Str], distance: Str) -> Text {
-  number.text(aperture_at(fit(lines), ticks.of(number.read(distance))))
+  number.text(printed_metered_aperture(fit(lines), ticks.of(number.read(distance))))
 }
 
 fn distance_text(lines: [Str], aperture: Str) -> Text {
-  number.text(distance_for(fit(lines), number.read(aperture)))
+  number.text(printed_distance(fit(lines), number.read(aperture)))
 }
 
 test "an answer has three more places than the most precise reading of its kind" {
@@ -45,7 +45,7 @@ test "at 18 places, a distance is rounded down" {
 }
 
 fn gained_text(lines: [Str], distance: Str, top: Factor, bottom: Factor) -> Text {
-  number.text(aperture_with_gain(fit(lines), ticks.of(number.read(distance)), Gain { top, bottom }))
+  number.text(printed_aperture(fit(lines), ticks.of(number.read(distance)), Gain { top, bottom }))
 }
 
 test "at new settings, an f-number is rounded once, to the same places" {
@@ -76,7 +76,7 @@ test "a little more light doesn't undo the rounding up at the 18th place" {
 }
 
 fn feet_text(lines: [Str], aperture: Str) -> Text {
-  number.text(distance_for(fit(lines), number.read(aperture), tape: :feet))
+  number.text(printed_distance(fit(lines), number.read(aperture), tape: :feet))
 }
 
 test "a distance is converted to feet before it's rounded, to the same places" {

@@ -18,7 +18,7 @@ pub proof fn never_rises(fitted: Curve, near: Ticks, far: Ticks) {
     fitted.is_in_range(far.value()),
     near.value() <= far.value()
 
-  claim aperture_at(fitted, near) >= aperture_at(fitted, far)
+  claim printed_metered_aperture(fitted, near) >= printed_metered_aperture(fitted, far)
 
   curve.never_rises(fitted, near, far)
 
@@ -26,8 +26,8 @@ pub proof fn never_rises(fitted: Curve, near: Ticks, far: Ticks) {
   rounding_keeps_order(
     fitted.aperture_at(far),
     fitted.aperture_at(near),
-    aperture_at(fitted, far),
-    aperture_at(fitted, near),
+    printed_metered_aperture(fitted, far),
+    printed_metered_aperture(fitted, near),
     printed_aperture_place(fitted),
   )
 }
@@ -36,31 +36,32 @@ proof fn metered_is_nearest(fitted: Curve, spot: Ticks) {
   require fitted.is_in_range(spot.value())
 
   claim root.is_nearest(
-    aperture_at(fitted, spot),
+    printed_metered_aperture(fitted, spot),
     root.square_of(fitted.aperture_at(spot), 1, as_metered),
     aperture_place(fitted),
   )
 
   root.whole_root_reaches(
     fitted.aperture_at(spot),
-    2 * aperture_at(fitted, spot) - aperture_place(fitted),
+    2 * printed_metered_aperture(fitted, spot) - aperture_place(fitted),
   )
   root.whole_root_reaches(
     fitted.aperture_at(spot),
-    2 * aperture_at(fitted, spot) + aperture_place(fitted),
+    2 * printed_metered_aperture(fitted, spot) + aperture_place(fitted),
   )
 }
 
 // How rounding once, at the new settings, compares with what's printed at the metered ones.
 proof fn compares_with_metered(fitted: Curve, spot: Ticks, gain: Gain, once: Int) {
-  require fitted.exact_aperture_at(spot, gain) returns _, aperture_at(fitted, spot) returns _
+  require fitted.exact_aperture_at(spot, gain) returns _,
+    printed_metered_aperture(fitted, spot) returns _
   require root.is_nearest(
     once,
     fitted.exact_aperture_at(spot, gain).square(),
     aperture_place(fitted),
   )
 
-  spec printed = aperture_at(fitted, spot)
+  spec printed = printed_metered_aperture(fitted, spot)
   claim if gain.top <= gain.bottom { once <= printed }
   claim if gain.top > gain.bottom and fitted.aperture_at(spot) >= one / 100_000_000 {
     once >= printed
@@ -80,11 +81,11 @@ proof fn compares_with_metered(fitted: Curve, spot: Ticks, gain: Gain, once: Int
 
 // Unless it was metered below f/0.00000001, an f-number at other settings is rounded just once.
 pub proof fn is_rounded_once(fitted: Curve, spot: Ticks, gain: Gain) {
-  require gain.top != gain.bottom, aperture_with_gain(fitted, spot, gain) succeeds
+  require gain.top != gain.bottom, printed_aperture(fitted, spot, gain) succeeds
   require fitted.aperture_at(spot) >= one / 100_000_000
 
   claim root.is_nearest(
-    aperture_with_gain(fitted, spot, gain),
+    printed_aperture(fitted, spot, gain),
     fitted.exact_aperture_at(spot, gain).square(),
     printed_aperture_place(fitted),
   )
@@ -102,8 +103,8 @@ pub proof fn never_rises_at_any_gain(
   less: Gain,
 ) {
   require near.value() <= far.value(), less.is_at_most(more)
-  require aperture_with_gain(fitted, near, more) succeeds,
-    aperture_with_gain(fitted, far, less) succeeds
+  require printed_aperture(fitted, near, more) succeeds,
+    printed_aperture(fitted, far, less) succeeds
 
   // These only suppose that the big-number library doesn't run out of stack.
   require fitted.exact_aperture_at(near, more) returns exact
@@ -111,7 +112,7 @@ pub proof fn never_rises_at_any_gain(
   require fitted.exact_aperture_at(far, less) returns exact
     and exact.rounded(aperture_place(fitted)) returns _
 
-  claim aperture_with_gain(fitted, near, more) >= aperture_with_gain(fitted, far, less)
+  claim printed_aperture(fitted, near, more) >= printed_aperture(fitted, far, less)
 
   high = fitted.exact_aperture_at(near, more)
   low = fitted.exact_aperture_at(far, less)
@@ -155,8 +156,8 @@ pub proof fn flat_stretch_prints_as_given(
     and exact.rounded(aperture_place(fitted)) returns _
 
   claim stretches.prints_as(near, aperture, gain, aperture_place(fitted))
-    == ((aperture_with_gain(fitted, spot, gain) succeeds)
-      and aperture_with_gain(fitted, spot, gain) == aperture)
+    == ((printed_aperture(fitted, spot, gain) succeeds)
+      and printed_aperture(fitted, spot, gain) == aperture)
 
   place = aperture_place(fitted)
   level = root.square_of(near.aperture, 1, gain)
@@ -170,7 +171,7 @@ pub proof fn flat_stretch_prints_as_given(
   if aperture % place == 0 { root.nearest_compares(level, once, aperture, place) }
 
   // With as much light as was metered or more, it's no lower than the reading.
-  prove aperture_at(fitted, spot) == near.aperture and near.aperture % place == 0
+  prove printed_metered_aperture(fitted, spot) == near.aperture and near.aperture % place == 0
   root.nearest_compares(level, once, near.aperture, place)
   root.gain_moves_a_whole_root(near.aperture, gain, place)
 }
@@ -187,14 +188,14 @@ pub proof fn flat_stretch_is_never_missed(
   require fitted.readings.has(near), fitted.readings.has(far)
   require near.distance < far.distance, near.aperture == far.aperture
   require near.spot() <= spot.value() <= far.spot()
-  require aperture_with_gain(fitted, spot, gain) succeeds
+  require printed_aperture(fitted, spot, gain) succeeds
 
   // This only supposes that the big-number library doesn't run out of stack.
   require fitted.exact_aperture_at(spot, gain) returns exact
     and exact.rounded(aperture_place(fitted)) returns _
 
-  spec given = aperture_with_gain(fitted, spot, gain)
-  claim distance_for(fitted, given, gain, tape) fails Refusal.flat_stretch(_, _)
+  spec given = printed_aperture(fitted, spot, gain)
+  claim printed_distance(fitted, given, gain, tape) fails Refusal.flat_stretch(_, _)
 
   flat_stretch_prints_as_given(fitted, near, far, spot, gain, given)
   stretches.is_found(fitted, near, far, given, gain, aperture_place(fitted))
@@ -207,9 +208,9 @@ pub proof fn distance_is_within_half_a_place(
   gain: Gain,
   spot: Int,
 ) {
-  require distance_for(fitted, aperture, gain) succeeds
+  require printed_distance(fitted, aperture, gain) succeeds
 
-  spec printed = distance_for(fitted, aperture, gain)
+  spec printed = printed_distance(fitted, aperture, gain)
   spec place = printed_distance_place(fitted)
   claim if spot < Tape.as_read.ticks(printed) - Tape.as_read.ticks(place) / 2 {
     fitted.is_above(spot, aperture, gain)
@@ -222,12 +223,12 @@ pub proof fn distance_is_within_half_a_place(
   curve.crosses_once(fitted, aperture, gain, spot)
 }
 
-// In feet, that holds at the 18th place too, except toward an end of the range as a refusal shows
-// it. Even there, the curve has the f-number less than one place away.
-pub proof fn feet_are_within_half_a_place(fitted: Curve, aperture: Number, gain: Gain, spot: Int) {
-  require distance_for(fitted, aperture, gain, :feet) succeeds
+// In feet, the curve has the f-number less than one place away. It's within half of a place, even
+// the 18th, except toward an end of the range as a refusal shows it.
+pub proof fn feet_are_within_one_place(fitted: Curve, aperture: Number, gain: Gain, spot: Int) {
+  require printed_distance(fitted, aperture, gain, :feet) succeeds
 
-  spec feet = distance_for(fitted, aperture, gain, :feet)
+  spec feet = printed_distance(fitted, aperture, gain, :feet)
   spec printed = Tape.feet.ticks(feet)
   spec place = Tape.feet.ticks(printed_distance_place(fitted))
   spec range = ranges.distance_range(fitted, :feet)
