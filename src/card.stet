@@ -81,9 +81,14 @@ pub fn lines(fitted: Curve, gain: Gain, stops: Stops, tape: Tape, step: Spacing)
       line.is_right(fitted, gain, stops, tape, step) and line.last < first
     }
 
-    invariant is_ordered(card) and card.size <= 640
+    invariant is_ordered(card)
     invariant covers(card, fitted, gain, stops, tape, step, first)
-    invariant if card.last() is some(line) { card.size <= 641 - line.mark }
+
+    // Each line's mark is lower than the one before, so there are no more lines than tenths from
+    // the last mark up to the highest. That shows that `push` never outgrows a list.
+    invariant if card.last() is some(line) { card.size <= marks.highest - line.mark + 1 }
+    invariant card.size <= marks.highest
+
     invariant if first <= farthest
         and position_at(fitted, gain, stops, tape, first) returns position {
       every line in card { line.mark > position.rank() }

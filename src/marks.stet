@@ -8,7 +8,9 @@ import ./root { Root }
 pub type Stops = full | third
 
 // A mark's f-number, in tenths.
-pub type Mark = Int where 10 <= it <= 640
+pub type Mark = Int where 10 <= it <= highest
+
+pub const highest = 640  // This is f/64.
 
 const tenth = 100_000_000_000_000_000
 
@@ -20,7 +22,7 @@ const third_stops: List<Mark> = [
 ]
 
 pub fn Stops.marks(self) -> List<Mark> {
-  claim result.size >= 2 and result[0] == 10 and result[result.size - 1] == 640
+  claim result.size >= 2 and result[0] == 10 and result[result.size - 1] == highest
   claim every i in 0..result.size {
     every j in i + 1..result.size { result[i] < result[j] }
   }
@@ -41,7 +43,7 @@ pub spec fn Position.rank(self) -> Int {
   match self {
     :below => 0
     :mark(mark) => mark
-    :above => 641
+    :above => highest + 1
   }
 }
 

@@ -1,4 +1,4 @@
-// Exact places along the way out from the flash.
+// Exact spots along the way out from the flash.
 //
 // A foot is 0.3048 metres, so 18 decimal places in feet take 22 in metres. The curve is therefore
 // asked about a count of ticks, where a tick is the 22nd decimal place of the readings' distances.
@@ -32,7 +32,7 @@ pub fn of(distance: Number, tape: Tape = :as_read) -> Ticks {
   Integer.from_i128(distance).mul_int(tape.size)
 }
 
-// The place is no farther than a reading can be.
+// The spot is no farther than a reading can be.
 pub spec fn is_measurable(spot: Int) -> Bool { 0 <= spot < Tape.as_read.ticks(one * one) }
 
 // Returns the last multiple of `place` on this tape that isn't beyond `spot`.

@@ -10,7 +10,7 @@ test "a foot is exactly 0.3048 metres" {
   expect feet("1e-18").mul_int(10_000) == metres("3048e-18")
 }
 
-test "a place is rounded down or up only if it has to be" {
+test "a spot is rounded down or up only if it has to be" {
   // A metre is 3.280839895013123359580… feet.
   expect Tape.feet.rounded_down(metres("1"), thousandth) == number.read("3.28")
   expect Tape.feet.rounded_up(metres("1"), thousandth) == number.read("3.281")
@@ -20,7 +20,7 @@ test "a place is rounded down or up only if it has to be" {
   expect Tape.feet.rounded_up(metres("0.9144"), each(1, thousandth)) == 3 * one
 }
 
-test "a place is rounded to the nearest, and a half upward" {
+test "a spot is rounded to the nearest, and a half upward" {
   expect Tape.feet.rounded(metres("1"), thousandth) == number.read("3.281")
   expect Tape.feet.rounded(feet("2.0005"), thousandth) == number.read("2.001")
   expect Tape.feet.rounded(feet("2.0005").sub_int(1), thousandth) == 2 * one

@@ -1,7 +1,7 @@
 // What holds of the command's answers, however they're asked for.
 part of main
 
-// A place gets the same f-number and the same mark, in feet or in metres, or is refused in both.
+// A spot gets the same f-number and the same mark, in feet or in metres, or is refused in both.
 pub proof fn feet_agree_with_metres(
   fitted: Curve,
   gain: Gain,
