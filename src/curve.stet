@@ -308,30 +308,33 @@ spec fn is_on_right_side(reading: Reading, aperture: Int, gain: Gain, spot: Int)
     and (if reading.excess(aperture, gain) < 0 { spot < reading.spot() })
 }
 
-// `aperture` is an f-number at the new settings.
-pub fn Curve.distance_for(self, aperture: Number, gain: Gain = as_metered) -> Ticks {
-  claim (fails Refusal.out_of_range) == @is_beyond_readings(aperture, gain)
-  claim if fails Refusal.flat_stretch(near, far) { @is_whole_stretch(aperture, gain, near, far) }
+// Where the exact curve has an f-number. A spot is rounded down to a tick.
+pub type Crossing = nowhere | spot(Ticks) | stretch(near: Reading, far: Reading)
 
-  // An answer is never one of two distances at which this f-number was measured.
-  claim if succeeds {
-    every reading in @readings { is_on_right_side(reading, aperture, gain, result.value()) }
+// `aperture` is an f-number at the new settings. `stretches.single_spot` decides what's refused.
+pub fn Curve.crossing(self, aperture: Number, gain: Gain = as_metered) -> Crossing {
+  claim (result is :nowhere) == @is_beyond_readings(aperture, gain)
+  claim if result is :stretch(near, far) { @is_whole_stretch(aperture, gain, near, far) }
+
+  // A spot is never one of two distances at which this f-number was measured.
+  claim if result is :spot(spot) {
+    every reading in @readings { is_on_right_side(reading, aperture, gain, spot.value()) }
   }
 
-  // Between two readings, the exact curve has the f-number at the answer, or passes it before the
+  // Between two readings, the exact curve has the f-number at the spot, or passes it before the
   // next tick.
-  claim if succeeds {
+  claim if result is :spot(spot) {
     every at in 0..@readings.size - 1 {
       if @readings[at].excess(aperture, gain) > 0 > @readings[at + 1].excess(aperture, gain) {
-        excess(@readings[at], @cubic(at), result.value(), aperture, gain) >= 0
-          and excess(@readings[at], @cubic(at), result.value() + 1, aperture, gain) < 0
+        excess(@readings[at], @cubic(at), spot.value(), aperture, gain) >= 0
+          and excess(@readings[at], @cubic(at), spot.value() + 1, aperture, gain) < 0
       }
     }
   }
 
   proof readings_keep_order(self, aperture, gain)
   if @nearest().compare(aperture, gain) < 0 or @farthest().compare(aperture, gain) > 0 {
-    fail Refusal.out_of_range
+    return :nowhere
   }
 
   // The readings from `start` up to `end` have just this f-number.
@@ -341,10 +344,11 @@ pub fn Curve.distance_for(self, aperture: Number, gain: Gain = as_metered) -> Ti
     0 => {
       near = @readings[start - 1]
       proof cubic.ends_at_readings(@cubic(start - 1), near.aperture, aperture, gain)
-      ticks.of(near.distance).add(@cubic(start - 1).offset_for(near.aperture, aperture, gain))
+      offset = @cubic(start - 1).offset_for(near.aperture, aperture, gain)
+      :spot(ticks.of(near.distance).add(offset))
     }
-    1 => ticks.of(@readings[start].distance)
-    else => fail Refusal.flat_stretch(@readings[start], @readings[end - 1])
+    1 => :spot(ticks.of(@readings[start].distance))
+    else => :stretch(@readings[start], @readings[end - 1])
   }
 }
 

@@ -12,7 +12,8 @@ fn fit(points: [(Int, Int)]) -> Curve { Curve.fit(readings_of(points)) }
 
 // Returns the distance for an f-number, rounded down to a unit.
 fn Curve.floor_for(self, aperture: Number, gain: Gain = as_metered) -> i128 {
-  Tape.as_read.rounded_down(@distance_for(aperture, gain), 1)
+  :spot(spot) = @crossing(aperture, gain) else panic("the f-number has no single distance")
+  Tape.as_read.rounded_down(spot, 1)
 }
 
 test "readings are sorted by distance, and an exact repeat is kept once" {
@@ -123,24 +124,15 @@ test "the curve is exact between two units of distance" {
   extra = each(0, 1, 3048, 9999, 10_000)
   spot = ticks.of(one).add_int(extra)
   expect curve.aperture_at(spot) == 20_000 - extra
-  expect curve.distance_for(20_000 - extra) == spot
+  expect curve.crossing(20_000 - extra) == :spot(spot)
   expect curve.aperture_at(ticks.of(one).add_int(each(-1, 10_001))) fails :out_of_range
 }
 
-test "a flat stretch is refused, and reported from end to end" {
+test "a flat stretch is found from end to end" {
   curve = fit([(1, 16), (2, 16), (3, 8), (4, 8), (5, 8), (6, 2), (7, 2)])
-  expect curve.distance_for(16 * one) fails :flat_stretch(
-    Reading { line: 1, .. },
-    Reading { line: 2, .. },
-  )
-  expect curve.distance_for(8 * one) fails :flat_stretch(
-    Reading { line: 3, .. },
-    Reading { line: 5, .. },
-  )
-  expect curve.distance_for(2 * one) fails :flat_stretch(
-    Reading { line: 6, .. },
-    Reading { line: 7, .. },
-  )
+  expect curve.crossing(16 * one) is :stretch(Reading { line: 1, .. }, Reading { line: 2, .. })
+  expect curve.crossing(8 * one) is :stretch(Reading { line: 3, .. }, Reading { line: 5, .. })
+  expect curve.crossing(2 * one) is :stretch(Reading { line: 6, .. }, Reading { line: 7, .. })
 }
 
 test "a repeated reading isn't a flat stretch" {
@@ -153,10 +145,9 @@ test "an f-number just off a flat stretch is answered, on its own side" {
   expect 4 * one < curve.floor_for(8 * one - 1) < number.read("4.000001")
 }
 
-test "an f-number outside the readings is refused, however close" {
-  expect fit([(1, 16), (4, 4)])
-    .distance_for(each(16 * one + 1, 4 * one - 1, 0, -8 * one)) fails :out_of_range
-  expect fit([(1, 8), (4, 8)]).distance_for(each(8 * one + 1, 8 * one - 1)) fails :out_of_range
+test "an f-number outside the readings is nowhere on the curve, however close" {
+  expect fit([(1, 16), (4, 4)]).crossing(each(16 * one + 1, 4 * one - 1, 0, -8 * one)) is :nowhere
+  expect fit([(1, 8), (4, 8)]).crossing(each(8 * one + 1, 8 * one - 1)) is :nowhere
 }
 
 test "at new settings, a distance is found for the f-number at those settings" {
@@ -177,15 +168,13 @@ test "at new settings, the range is judged exactly" {
   lowest = number.read("11.313708498984760391")
   expect curve.floor_for(highest, double) == one
   expect curve.floor_for(lowest, double) == 3 * one - 1
-  expect curve.distance_for(each(highest + 1, lowest - 1, 0, -16 * one), double) fails :out_of_range
+  expect curve.crossing(each(highest + 1, lowest - 1, 0, -16 * one), double) is :nowhere
 }
 
 test "at new settings, a flat stretch is judged exactly" {
   curve = fit([(1, 16), (2, 8), (4, 8), (5, 2)])
-  expect curve.distance_for(12 * one, Gain { top: 9, bottom: 4 }) fails :flat_stretch(
-    Reading { line: 2, .. },
-    Reading { line: 3, .. },
-  )
+  expect curve.crossing(12 * one, Gain { top: 9, bottom: 4 })
+    is :stretch(Reading { line: 2, .. }, Reading { line: 3, .. })
 
   // No decimal is 8 / 3, so the nearest ones are on either side of the stretch.
   ninth = Gain { top: 1, bottom: 9 }

@@ -8,7 +8,7 @@ import ./number { Number, Place, one }
 import ./places { aperture_place, distance_place, printed_aperture_place, printed_distance_place }
 import ./ranges
 import ./root
-import ./stretches
+import ./stretches { single_spot }
 import ./ticks { Tape, Ticks }
 
 // `rounded` is the multiple of `place` that's nearest to `value`, or the higher one of two.
@@ -83,30 +83,25 @@ pub fn printed_distance(
   claim never panics except ["deep recursion"]
   claim terminates
 
-  spec f_place = printed_aperture_place(fitted)
-  spec is_printed = stretches.any_prints_as(fitted, aperture, gain, f_place)
-  claim succeeds == ((fitted.distance_for(aperture, gain) succeeds) and not is_printed)
+  // It's refused just as `single_spot` is.
+  claim succeeds == (single_spot(fitted, aperture, gain) succeeds)
   claim (fails Refusal.out_of_range)
-    == (fitted.is_beyond_readings(aperture, gain) and not is_printed)
-
-  // A stretch that has the f-number exactly comes before any that only prints as it.
+    == (single_spot(fitted, aperture, gain) fails Refusal.out_of_range)
   claim if fails Refusal.flat_stretch(near, far) {
-    if fitted.distance_for(aperture, gain) fails Refusal.flat_stretch(_, _) {
-      fitted.is_whole_stretch(aperture, gain, near, far)
-    } else {
-      stretches.is_first_printed_as(fitted, aperture, gain, f_place, near, far)
-    }
+    single_spot(fitted, aperture, gain) fails Refusal.flat_stretch(start, end)
+      and start == near
+      and end == far
   }
 
   claim if succeeds { fitted.is_in_range(tape.ticks(result)) }
 
   spec place = printed_distance_place(fitted)
   claim if succeeds and tape is :feet {
-    is_nearest_in_range(fitted, result, fitted.distance_for(aperture, gain).value(), place)
+    is_nearest_in_range(fitted, result, single_spot(fitted, aperture, gain).value(), place)
   }
 
   claim if succeeds and tape is :as_read {
-    units = fitted.distance_for(aperture, gain).value() / tape.ticks(1)
+    units = single_spot(fitted, aperture, gain).value() / tape.ticks(1)
     is_rounded(result, units, place) and (result - units).abs() <= one / 2000
   }
 
@@ -117,14 +112,7 @@ pub fn printed_distance(
     }
   }
 
-  // An exact match is refused here. A printed one counts even if it was rounded out of the range.
-  found: Ticks? = fitted.distance_for(aperture, gain) catch :out_of_range { none }
-  if stretches.first_printed_as(fitted, aperture, gain, aperture_place(fitted))
-      is some((near, far)) {
-    fail Refusal.flat_stretch(near, far)
-  }
-
-  spot = found else fail Refusal.out_of_range
+  spot = single_spot(fitted, aperture, gain)
   last = distance_place(fitted)
   match tape {
     :as_read => round(tape.rounded_down(spot, 1), last)  // At 18 places, this rounds down.

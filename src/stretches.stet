@@ -1,13 +1,15 @@
-// Finds a flat stretch by the f-number that's printed along it.
+// Decides whether an f-number suits one distance, or matches a flat stretch.
 //
 // At most settings a stretch's exact f-number can't be typed, so the printed one has to match too.
 part proofs/stretches
 
 import big { Integer }
-import ./curve { Curve, Reading }
+import ./curve { Curve, Reading, Refusal }
 import ./exposure { Gain }
 import ./number { Number, Place }
+import ./places { aperture_place, printed_aperture_place }
 import ./root { Root }
+import ./ticks { Ticks }
 
 // At the new settings, and rounded to `place`, the reading's f-number is printed as `aperture`.
 pub spec fn prints_as(reading: Reading, aperture: Int, gain: Gain, place: Int) -> Bool {
@@ -50,8 +52,47 @@ pub spec fn is_first_printed_as(
     }
 }
 
+// Returns the one spot that suits an f-number at the new settings. The first of these decides:
+// 1. A flat stretch has the f-number exactly, and is the reason to refuse it.
+// 2. A flat stretch prints as it, and is the reason, even if rounding put it out of range.
+// 3. It's out of range.
+// 4. It has one spot.
+pub fn single_spot(fitted: Curve, aperture: Number, gain: Gain) -> Ticks {
+  claim never panics except ["deep recursion"]
+  claim terminates
+
+  spec place = printed_aperture_place(fitted)
+  spec is_printed = any_prints_as(fitted, aperture, gain, place)
+  claim succeeds == (fitted.crossing(aperture, gain) is :spot(_) and not is_printed)
+  claim if succeeds {
+    fitted.crossing(aperture, gain) is :spot(spot) and spot.value() == result.value()
+  }
+
+  claim (fails Refusal.out_of_range)
+    == (fitted.is_beyond_readings(aperture, gain) and not is_printed)
+
+  // A stretch that has the f-number exactly comes before any that only prints as it.
+  claim if fails Refusal.flat_stretch(near, far) {
+    if fitted.crossing(aperture, gain) is :stretch(_, _) {
+      fitted.is_whole_stretch(aperture, gain, near, far)
+    } else {
+      is_first_printed_as(fitted, aperture, gain, place, near, far)
+    }
+  }
+
+  exact = fitted.crossing(aperture, gain)
+  if exact is :stretch(near, far) { fail Refusal.flat_stretch(near, far) }
+
+  if first_printed_as(fitted, aperture, gain, aperture_place(fitted)) is some((near, far)) {
+    fail Refusal.flat_stretch(near, far)
+  }
+
+  :spot(spot) = exact else fail Refusal.out_of_range
+  spot
+}
+
 // Returns the ends of the stretch that's nearest to the flash, of those that print as `aperture`.
-pub fn first_printed_as(
+fn first_printed_as(
   fitted: Curve,
   aperture: Number,
   gain: Gain,

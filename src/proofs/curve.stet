@@ -142,19 +142,13 @@ proof fn least_gain_adds_a_unit(metered: Int, gain: Gain) {
   claim root.square_of(metered, 1, as_metered).is_at_most(root.square_of(metered - 1, 1, gain))
 }
 
-// An f-number that's answered suits no other distance.
-pub proof fn crosses_once(curve: Curve, aperture: Number, gain: Gain, spot: Int) {
-  require curve.distance_for(aperture, gain) succeeds
+// An f-number that the curve has at one spot suits no other distance.
+pub proof fn crosses_once(curve: Curve, aperture: Number, gain: Gain, answer: Int, spot: Int) {
+  require curve.crossing(aperture, gain) is :spot(found) and found.value() == answer
 
-  claim if spot < curve.distance_for(aperture, gain).value() {
-    curve.is_above(spot, aperture, gain)
-  }
+  claim if spot < answer { curve.is_above(spot, aperture, gain) }
+  claim if spot > answer { curve.is_below(spot, aperture, gain) }
 
-  claim if spot > curve.distance_for(aperture, gain).value() {
-    curve.is_below(spot, aperture, gain)
-  }
-
-  answer = curve.distance_for(aperture, gain).value()
   prove every at in 0..curve.readings.size - 1 {
     if curve.is_in_step(at, spot) and curve.cubic(at) returns piece {
       (if spot < answer { excess(curve.readings[at], piece, spot, aperture, gain) > 0 })
@@ -181,7 +175,7 @@ proof fn crosses_once_in_step(
   require piece.step.fall == near.aperture - far.aperture
   require near.spot() <= spot <= far.spot()
 
-  // These are what `distance_for` claims of its answer.
+  // These are what `crossing` claims of its spot.
   require is_on_right_side(near, aperture, gain, answer),
     is_on_right_side(far, aperture, gain, answer)
   require if near.excess(aperture, gain) > 0 > far.excess(aperture, gain) {

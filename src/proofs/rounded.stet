@@ -220,7 +220,7 @@ pub proof fn distance_is_within_half_a_place(
     fitted.is_below(spot, aperture, gain)
   }
 
-  curve.crosses_once(fitted, aperture, gain, spot)
+  curve.crosses_once(fitted, aperture, gain, single_spot(fitted, aperture, gain).value(), spot)
 }
 
 // In feet, the curve has the f-number less than one place away. It's within half of a place, even
@@ -240,7 +240,7 @@ pub proof fn feet_are_within_one_place(fitted: Curve, aperture: Number, gain: Ga
     fitted.is_below(spot, aperture, gain)
   }
 
-  answer = fitted.distance_for(aperture, gain).value()
+  answer = single_spot(fitted, aperture, gain).value()
   last = printed_distance_place(fitted)
   prove fitted.is_in_range(answer)
   prove is_nearest_in_range(fitted, feet, answer, last)
@@ -255,5 +255,5 @@ pub proof fn feet_are_within_one_place(fitted: Curve, aperture: Number, gain: Ga
 
   prove feet == range.near or 2 * (printed - answer) <= place
   prove feet == range.far or 2 * (answer - printed) < place
-  curve.crosses_once(fitted, aperture, gain, spot)
+  curve.crosses_once(fitted, aperture, gain, answer, spot)
 }
