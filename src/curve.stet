@@ -353,7 +353,8 @@ pub fn Curve.crossing(self, aperture: Number, gain: Gain = as_metered) -> Crossi
 }
 
 // Counts the readings whose comparison with `aperture` is at least `least`, which all come first.
-// It's `partition_point`, but a proof can't tell that a closure with big numbers returns.
+// It searches the indexes, since with a list's own `partition_point`, a proof can't tell that a
+// closure with big numbers returns.
 fn Curve.count_reaching(self, aperture: Number, gain: Gain, least: Int) -> Int {
   require 0 <= least <= 1
 
@@ -362,21 +363,6 @@ fn Curve.count_reaching(self, aperture: Number, gain: Gain, least: Int) -> Int {
     (at < result) == (@readings[at].excess(aperture, gain) >= least)
   }
 
-  var low = 0, high = @readings.size
-  while low < high {
-    // The count is from `low` to `high`. Without this, the search for a proof is long.
-    invariant 0 <= low <= high <= @readings.size
-    invariant low == 0 or @readings[low - 1].excess(aperture, gain) >= least
-    invariant high == @readings.size or @readings[high].excess(aperture, gain) < least
-
-    middle = low + (high - low) / 2
-    if @readings[middle].compare(aperture, gain) >= least {
-      low = middle + 1
-    } else {
-      high = middle
-    }
-  }
-
   proof readings_keep_order(self, aperture, gain)
-  low
+  @readings.size.partition_point(at => @readings[at].compare(aperture, gain) >= least)
 }

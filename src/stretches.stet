@@ -153,7 +153,8 @@ fn compare(reading: Reading, aperture: Number, gain: Gain, place: Place) -> Int 
   nearest.compare(Integer.from_i128(aperture))
 }
 
-// Counts the readings whose rounded f-number is above `aperture`, which all come first.
+// Counts the readings whose rounded f-number is above `aperture`, which all come first. It
+// searches the indexes for the reason that `Curve.count_reaching` gives.
 fn count_above(fitted: Curve, aperture: Number, gain: Gain, place: Place) -> Int {
   proved require aperture % place == 0
 
@@ -163,21 +164,7 @@ fn count_above(fitted: Curve, aperture: Number, gain: Gain, place: Place) -> Int
     (at < result) == reaches(fitted.readings[at], gain, limit)
   }
 
-  var low = 0, high = fitted.readings.size
-  while low < high {
-    // The count is from `low` to `high`. Without this, the search for a proof is long.
-    invariant 0 <= low <= high <= fitted.readings.size
-    invariant low == 0 or reaches(fitted.readings[low - 1], gain, limit)
-    invariant high == fitted.readings.size or not reaches(fitted.readings[high], gain, limit)
-
-    middle = low + (high - low) / 2
-    if compare(fitted.readings[middle], aperture, gain, place) > 0 {
-      low = middle + 1
-    } else {
-      high = middle
-    }
-  }
-
   proof readings_keep_order(fitted, gain, limit)
-  low
+  readings = fitted.readings[..]
+  readings.size.partition_point(at => compare(readings[at], aperture, gain, place) > 0)
 }
