@@ -7,6 +7,7 @@ import cli
 import io
 import system
 import ./card { Spacing }
+import ./command_line { Options, Request }
 import ./curve { Curve, Refusal }
 import ./exposure { Gain, Settings }
 import ./marks { Stops }
@@ -15,29 +16,6 @@ import ./number { Number }
 import ./readings_file { BadLine }
 import ./rounded { Unprintable }
 import ./ticks { Tape }
-
-// Converts between distance and aperture, along a curve through flash meter readings.
-data Options {
-  file: cli.FileOrDash,  // the readings, with a distance and an f-number on each line
-  question: Question,
-  iso: Text?,     // the ISO to shoot at, if it isn't the one that was metered
-  power: Text?,   // the flash's power to shoot at, such as 1 or 1/8
-  stops: Stops?,  // give a lens's nearest mark, in place of the f-number
-  feet: Bool,     // give and get distances in feet, for readings that are in metres
-}
-
-type Question =
-  | aperture(distance: Text)  // print the f-number that suits a distance
-  | distance(f_number: Text)  // print the distance that suits an f-number, such as 5.6 or f/5.6
-  | card(step: Text)  // print the multiples of STEP that get each mark, in full stops by default
-
-Options is cli.Cli {
-  file as "FILE",
-  question as "COMMAND",
-  iso as "--iso ISO",
-  power as "--power POWER",
-  stops as "--stops"
-}
 
 table Trouble | exit_code: u8 {
   refused     | 1
@@ -50,28 +28,10 @@ type Failure { trouble: Trouble, message: Text }
 
 fn failure(trouble: Trouble, message: Str) -> Failure { Failure { trouble, message } }
 
-fn wanted_settings(options: Options) -> Settings {
-  var wanted = Settings {}
-  if options.iso is some(source) {
-    iso = exposure.read_iso(source) else fail failure(:usage, messages.bad_setting(:iso))
-    wanted.iso = iso
-  }
-
-  if options.power is some(source) {
-    divisor = exposure.read_power(source) else fail failure(:usage, messages.bad_setting(:power))
-    wanted.power_divisor = divisor
-  }
-
-  wanted
-}
-
-// Returns the metered curve, and the gain of the settings on the command line.
-fn load(options: Options, tape: Tape) -> (Curve, Gain) {
-  claim if succeeds { result.0.fits(tape) }
-
-  wanted = wanted_settings(options)
+// Returns the curve through the file's readings, and the settings that they were metered at.
+fn load(file: cli.FileOrDash) -> (Curve, Settings) {
   var contents = readings_file.Contents {}, line = 0
-  io.reader_or_stdin(options.file.path()).each_line(piece => {
+  io.reader_or_stdin(file.path()).each_line(piece => {
     for source in readings_file.lines_in(piece) {
       line += 1
       contents.add_line(line, source)
@@ -84,13 +44,7 @@ fn load(options: Options, tape: Tape) -> (Curve, Gain) {
   }
 
   fitted = Curve.fit(contents.readings) catch e { fail failure(:rejected, messages.rejection(e)) }
-  gain = exposure.gain(contents.metered, wanted) catch e {
-    fail failure(:refused, messages.unmetered(e))
-  }
-
-  if not fitted.fits(tape) { fail failure(:refused, messages.too_far_for_feet) }
-
-  (fitted, gain)
+  (fitted, contents.metered)
 }
 
 fn aperture_text(fitted: Curve, gain: Gain, tape: Tape, distance: Number) -> Text {
@@ -114,42 +68,42 @@ fn mark_text(fitted: Curve, gain: Gain, stops: Stops, tape: Tape, distance: Numb
   messages.mark(mark)
 }
 
+fn distance_text(fitted: Curve, gain: Gain, tape: Tape, aperture: Number) -> Text {
+  distance = rounded.printed_distance(fitted, aperture, gain, tape) catch e {
+    fail failure(:refused, messages.aperture_refusal(fitted, aperture, gain, tape, e))
+  }
+
+  number.text(distance)
+}
+
+fn card_text(fitted: Curve, gain: Gain, stops: Stops, tape: Tape, step: Spacing) -> Text {
+  proved require fitted.fits(tape)
+
+  lines = card.lines(fitted, gain, stops, tape, step)
+  if lines.is_empty() {
+    fail failure(:refused, messages.empty_card(fitted, tape, step))
+  }
+
+  lines.map(messages.card_line).join("\n")
+}
+
+// Only the first problem is reported, and NOTES.md says which that is. So the order of these steps
+// is a rule: the command line, the readings, the settings, feet, and then the question itself.
+// command_tests/problem_order.tests checks it.
 fn answer(options: Options) -> Text {
-  tape: Tape = if options.feet { :feet } else { :as_read }
-  match options.question {
-    :aperture(source) => {
-      distance = number.read(source) catch e { fail failure(:usage, "the distance {e.message}") }
-      (fitted, gain) = load(options, tape)
-      match options.stops {
-        none => aperture_text(fitted, gain, tape, distance)
-        some(stops) => mark_text(fitted, gain, stops, tape, distance)
-      }
-    }
-    :distance(source) => {
-      if options.stops is not none { fail failure(:usage, "--stops can't be used with distance") }
+  Request { question, wanted, tape } = command_line.read_request(options) catch e {
+    fail failure(:usage, messages.mistake(e))
+  }
 
-      aperture = readings_file.read_aperture(source) catch e {
-        fail failure(:usage, "the f-number {e.message}")
-      }
+  (fitted, metered) = load(options.file)
+  gain = exposure.gain(metered, wanted) catch e { fail failure(:refused, messages.unmetered(e)) }
+  if not fitted.fits(tape) { fail failure(:refused, messages.too_far_for_feet) }
 
-      (fitted, gain) = load(options, tape)
-      distance = rounded.printed_distance(fitted, aperture, gain, tape) catch e {
-        fail failure(:refused, messages.aperture_refusal(fitted, aperture, gain, tape, e))
-      }
-
-      number.text(distance)
-    }
-    :card(source) => {
-      written = number.read(source) catch e { fail failure(:usage, "the step {e.message}") }
-      step = Spacing.of(written) else fail failure(:usage, "the step must be above 0")
-      (fitted, gain) = load(options, tape)
-      lines = card.lines(fitted, gain, options.stops else :full, tape, step)
-      if lines.is_empty() {
-        fail failure(:refused, messages.empty_card(fitted, tape, step))
-      }
-
-      lines.map(messages.card_line).join("\n")
-    }
+  match question {
+    :aperture(distance) => aperture_text(fitted, gain, tape, distance)
+    :mark(distance, stops) => mark_text(fitted, gain, stops, tape, distance)
+    :distance(aperture) => distance_text(fitted, gain, tape, aperture)
+    :card(step, stops) => card_text(fitted, gain, stops, tape, step)
   }
 }
 

@@ -1,5 +1,6 @@
-// The words for each answer, rejection and refusal.
+// The words for each answer, mistake, rejection and refusal.
 import ./card
+import ./command_line { Mistake }
 import ./curve { Curve, Reading, Refusal, Rejection }
 import ./exposure { Gain, Setting, Unmetered }
 import ./marks { Mark }
@@ -20,7 +21,18 @@ pub fn card_line(line: card.Line) -> Text {
   if line.first == line.last { start } else { "{start} to {number.text(line.last)}" }
 }
 
-pub fn bad_setting(setting: Setting) -> Text { "{setting.title} must be {setting.form}" }
+pub fn mistake(reason: Mistake) -> Text {
+  match reason {
+    :bad_distance(problem) => "the distance {problem.message}"
+    :bad_aperture(problem) => "the f-number {problem.message}"
+    :bad_step(problem) => "the step {problem.message}"
+    :step_not_positive => "the step must be above 0"
+    :stops_with_distance => "--stops can't be used with distance"
+    :bad_setting(setting) => bad_setting(setting)
+  }
+}
+
+fn bad_setting(setting: Setting) -> Text { "{setting.title} must be {setting.form}" }
 
 pub fn bad_line(bad: BadLine) -> Text {
   reason = match bad.problem {

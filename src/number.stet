@@ -65,6 +65,11 @@ pub fn read(source: Str) -> Number {
   if written.is_negative { -units } else { units }
 }
 
+// Reads an f-number, such as "5.6" or "f/5.6".
+pub fn read_aperture(source: Str) -> Number {
+  read(source.strip_prefix("f/") else source.strip_prefix("F/") else source)
+}
+
 // Writes the number in full, without trailing zeros.
 pub fn text(value: i128) -> Text { decimal.text(value, max_places).without_trailing_zeros() }
 

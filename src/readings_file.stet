@@ -2,7 +2,7 @@
 // each for the ISO and the power that they were metered at.
 import ./curve { Aperture, Distance, Reading }
 import ./exposure { Iso, PowerDivisor, Setting, Settings }
-import ./number { Number }
+import ./number
 
 pub type Problem =
   | not_two_fields
@@ -55,11 +55,6 @@ pub fn lines_in(source: [u8]) -> List<[u8]> {
   lines
 }
 
-// Reads "5.6" or "f/5.6".
-pub fn read_aperture(source: Str) -> Number {
-  number.read(source.strip_prefix("f/") else source.strip_prefix("F/") else source)
-}
-
 // Returns none for a line that's blank, or only a comment.
 pub fn read_line(line: Int, source: [u8]) -> Entry? {
   claim never panics
@@ -88,7 +83,10 @@ pub fn read_line(line: Int, source: [u8]) -> Entry? {
   }
 
   distance = number.read(first) catch e { fail BadLine { line, problem: :bad_distance(e) } }
-  aperture = read_aperture(second) catch e { fail BadLine { line, problem: :bad_aperture(e) } }
+  aperture = number.read_aperture(second) catch e {
+    fail BadLine { line, problem: :bad_aperture(e) }
+  }
+
   :reading(Reading {
     line,
     distance: Distance.of(distance) else fail BadLine { line, problem: :negative_distance },
