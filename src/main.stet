@@ -50,7 +50,7 @@ fn load(file: cli.FileOrDash) -> (Curve, Settings) {
 fn aperture_text(fitted: Curve, gain: Gain, tape: Tape, distance: Number) -> Text {
   aperture = rounded.printed_aperture(fitted, ticks.of(distance, tape), gain) catch e {
     match e {
-      Refusal(_) => fail failure(:refused, messages.distance_refusal(fitted, tape, distance))
+      Refusal(_) => fail failure(:refused, messages.distance_out_of_range(fitted, tape, distance))
       Unprintable(reason) => fail failure(:refused, messages.unprintable(reason))
     }
   }
@@ -60,7 +60,7 @@ fn aperture_text(fitted: Curve, gain: Gain, tape: Tape, distance: Number) -> Tex
 
 fn mark_text(fitted: Curve, gain: Gain, stops: Stops, tape: Tape, distance: Number) -> Text {
   aperture = fitted.exact_aperture_at(ticks.of(distance, tape), gain) catch _ {
-    fail failure(:refused, messages.distance_refusal(fitted, tape, distance))
+    fail failure(:refused, messages.distance_out_of_range(fitted, tape, distance))
   }
 
   :mark(mark) = marks.position_of(aperture, stops)
@@ -70,7 +70,12 @@ fn mark_text(fitted: Curve, gain: Gain, stops: Stops, tape: Tape, distance: Numb
 
 fn distance_text(fitted: Curve, gain: Gain, tape: Tape, aperture: Number) -> Text {
   distance = rounded.printed_distance(fitted, aperture, gain, tape) catch e {
-    fail failure(:refused, messages.aperture_refusal(fitted, aperture, gain, tape, e))
+    message = match e {
+      :out_of_range => messages.aperture_out_of_range(fitted, gain, aperture)
+      :flat_stretch(near, far) => messages.flat_stretch(fitted, tape, aperture, near, far)
+    }
+
+    fail failure(:refused, message)
   }
 
   number.text(distance)

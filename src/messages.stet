@@ -1,7 +1,7 @@
 // The words for each answer, mistake, rejection and refusal.
 import ./card
 import ./command_line { Mistake }
-import ./curve { Curve, Reading, Refusal, Rejection }
+import ./curve { Curve, Reading, Rejection }
 import ./exposure { Gain, Setting, Unmetered }
 import ./marks { Mark }
 import ./number { Number }
@@ -88,9 +88,26 @@ pub fn no_mark(fitted: Curve, aperture: Root) -> Text {
   "f/{number.wide_text(shown)} has no mark: it's outside f/1 to f/64"
 }
 
-pub fn distance_refusal(fitted: Curve, tape: Tape, distance: Number) -> Text {
+pub fn distance_out_of_range(fitted: Curve, tape: Tape, distance: Number) -> Text {
   range = distances_text(ranges.distance_range(fitted, tape))
   "distance {number.text(distance)} is outside the measured range, {range}"
+}
+
+pub fn aperture_out_of_range(fitted: Curve, gain: Gain, aperture: Number) -> Text {
+  ends = ranges.aperture_range(fitted, aperture, gain)
+  range = "f/{number.wide_text(ends.low)} to f/{number.wide_text(ends.high)}"
+  "{f_number(aperture)} is outside the measured range, {range}"
+}
+
+pub fn flat_stretch(
+  fitted: Curve,
+  tape: Tape,
+  aperture: Number,
+  near: Reading,
+  far: Reading,
+) -> Text {
+  stretch = distances_text(ranges.stretch_ends(fitted, near, far, tape))
+  "{f_number(aperture)} has no single distance: the curve is flat from {stretch}"
 }
 
 pub fn empty_card(fitted: Curve, tape: Tape, step: Number) -> Text {
@@ -101,24 +118,4 @@ pub fn empty_card(fitted: Curve, tape: Tape, step: Number) -> Text {
 
 fn distances_text(ends: DistanceRange) -> Text {
   "{number.text(ends.near)} to {number.text(ends.far)}"
-}
-
-pub fn aperture_refusal(
-  fitted: Curve,
-  aperture: Number,
-  gain: Gain,
-  tape: Tape,
-  reason: Refusal,
-) -> Text {
-  match reason {
-    :out_of_range => {
-      ends = ranges.aperture_range(fitted, aperture, gain)
-      range = "f/{number.wide_text(ends.low)} to f/{number.wide_text(ends.high)}"
-      "{f_number(aperture)} is outside the measured range, {range}"
-    }
-    :flat_stretch(near, far) => {
-      stretch = distances_text(ranges.stretch_ends(fitted, near, far, tape))
-      "{f_number(aperture)} has no single distance: the curve is flat from {stretch}"
-    }
-  }
 }
