@@ -2,7 +2,7 @@
 //
 // A fixed count of decimal places could round an answer past a reading, or out of the measured
 // range. So an answer gets three more places than the most precise reading of its kind.
-import ./curve { Curve }
+import ./curve { Curve, Reading }
 import ./number { Number, Place, one }
 
 // Returns the value of a decimal place, in units. Place 0 is the ones.
@@ -47,8 +47,18 @@ pub fn aperture_place(fitted: Curve) -> Place {
 // Returns the last place to print of a distance, which is the same in feet.
 pub fn distance_place(fitted: Curve) -> Place {
   claim result == printed_distance_place(fitted)
+  claim every reading in fitted.readings { reading.distance % result == 0 }
 
   last_place(fitted.readings.map(reading => reading.distance))
+}
+
+// A measured distance is printed in full.
+pub proof fn distance_needs_no_rounding(fitted: Curve, reading: Reading) {
+  require fitted.readings.has(reading)
+
+  claim reading.distance % printed_distance_place(fitted) == 0
+
+  prove reading.distance % distance_place(fitted) == 0
 }
 
 // Returns the last place to print, which is the 18th at the finest.

@@ -19,6 +19,9 @@ pub fn distance_range(fitted: Curve, tape: Tape) -> DistanceRange {
   claim result.near % place == 0 and not fitted.is_in_range(tape.ticks(result.near - place))
   claim result.far % place == 0 and not fitted.is_in_range(tape.ticks(result.far + place))
 
+  // Without these steps, the search is long.
+  proof places.distance_needs_no_rounding(fitted, fitted.nearest())
+  proof places.distance_needs_no_rounding(fitted, fitted.farthest())
   match tape {
     :as_read => DistanceRange { near: fitted.nearest().distance, far: fitted.farthest().distance }
     :feet => in_feet.measured_range(fitted, distance_place(fitted))
