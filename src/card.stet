@@ -87,7 +87,6 @@ pub fn lines(fitted: Curve, gain: Gain, stops: Stops, tape: Tape, step: Spacing)
     // Each line's mark is lower than the one before, so there are no more lines than tenths from
     // the last mark up to the highest. That shows that `push` never outgrows a list.
     invariant if card.last() is some(line) { card.size <= marks.highest - line.mark + 1 }
-    invariant card.size <= marks.highest
 
     invariant if first <= farthest
         and position_at(fitted, gain, stops, tape, first) returns position {

@@ -253,6 +253,7 @@ pub proof fn feet_are_within_one_place(fitted: Curve, aperture: Number, gain: Ga
     in_feet.a_place_apart(min(range.far, feet), max(range.far, feet), last)
   }
 
+  // Away from the ends, the next multiple is in range too, so this one is the nearest.
   prove feet == range.near or 2 * (printed - answer) <= place
   prove feet == range.far or 2 * (answer - printed) < place
   curve.crosses_once(fitted, aperture, gain, answer, spot)
