@@ -18,3 +18,10 @@ test "at 18 places, a distance is rounded down" with scenarios {
     expect run_command("- distance 6", input: input) == answered("0.666666666666666666")
   })
 }
+
+test "the first questions in README.md get the answers that it shows" with scenarios {
+  with_tool([:studio], () => {
+    expect run_command("studio aperture 2.5") == answered("f/8.8864")
+    expect run_command("studio distance f/13") == answered("1.7614")
+  })
+}
