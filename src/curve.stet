@@ -270,6 +270,14 @@ pub fn Curve.aperture_at(self, spot: Ticks) -> Aperture {
 
   at = @step_holding(spot)
   near = @readings[at]
+
+  // Only the next step can hold the spot too, at its very start. Without this, the search is long.
+  prove every other in 0..@readings.size - 1 {
+    if other != at and @is_in_step(other, spot.value()) {
+      other == at + 1 and spot.value() == @readings[other].spot()
+    }
+  }
+
   near.aperture - @cubic(at).fall_at(spot.sub(ticks.of(near.distance)))
 }
 
